@@ -1,0 +1,24 @@
+const beds: List<Bed> = [
+  :root(0, 2500), :root(0, 310), :bare,
+  :root(1, 700), :root(1, 900), :root(1, 400), :root(1, 100),
+  :root(2, 250),
+]
+
+fn survey(chalked: [Int]) -> List<Finding> {
+  List.filled_by(3, branch => finding(beds, Set.of(chalked), branch))
+}
+
+test "a branch is judged only by the tiles that it raises" {
+  expect survey([3, 6])[1] == Finding { branch: 1, raised: 3, chalked: 1, bulge: 900 }
+}
+
+test "half of a branch is enough, and one that raises nothing is never missed" {
+  expect survey([1, 3]).map(it => it.outcome()) == [:found, :missed, :too_deep]
+  expect survey([3, 5, 7]).map(it => it.outcome()) == [:missed, :found, :too_deep]
+}
+
+test "the shallowest bulge is the lowest crest among the branches that were found" {
+  expect shallowest(survey([0, 1, 5]))?.bulge == 2500
+  expect shallowest(survey([0, 1, 3, 5]))?.bulge == 900
+  expect shallowest(survey([2, 7])) is none
+}
