@@ -1,0 +1,16 @@
+test "a plot always gives the same courtyard, and another plot gives other roots" {
+  first = Courtyard(Plot {})
+  expect Courtyard(Plot {}).slabs == first.slabs
+  expect Courtyard(Plot { number: 5 }).branches != first.branches
+}
+
+test "the tiles that have moved are exactly those that can be missed" {
+  yard = Courtyard(Plot { tree: each(Tree.fig, Tree.olive, Tree.cypress), number: each(1, 2) })
+  tiles = mosaic.tiles(yard.plot.scene())
+  rootless = settle(tiles, List.filled(tiles.size, Bed.bare), [])
+  for i, verdict in scoring.verdicts(yard.ground.beds, Set()) {
+    expect (yard.slabs[i] != rootless[i]) == (verdict == :missed)
+  }
+}
+
+expect Plot { tree: :olive, number: 9999 }.next() == Plot { tree: :olive, number: 1 }
