@@ -6,8 +6,8 @@ import ./crowd { Crowd }
 import ./plane { Point, floor_width, margin, point }
 import ./scenes { Layer, Stone }
 
-// `along` is the direction of the tile's course.
-pub data Seat { at: Point, along: Point, stone: Stone }
+// `along` is the direction of the tile's course. Layers are counted from the front.
+pub data Seat { at: Point, along: Point, layer: Size, stone: Stone }
 
 // One row of tiles. `number` counts in from the edge of the layer's shape.
 data Course { layer: Size, number: Size }
@@ -85,6 +85,6 @@ fn Layout.direction(self, at: Point, course: Course) -> Point {
 
 fn Layout.seat(edit self, at: Point, course: Course) {
   stone = @layers[course.layer].stone(course.number)
-  @seats.push(Seat { at, along: @direction(at, course), stone })
+  @seats.push(Seat { at, along: @direction(at, course), layer: course.layer, stone })
   @crowd.add(at)
 }

@@ -32,10 +32,10 @@ fn cut(seat: Seat, neighbors: [Seat], edit rng: Rng) -> Tile {
   }
 
   for neighbor in neighbors {
-    outward = across_joint(seat, neighbor)
+    (middle, outward) = joint(seat, neighbor)
 
     // The tiles are cut by hand, so no two joints are quite alike.
-    edge = seat.at.mix(neighbor.at, 0.5) - outward * (half_joint * within(edit rng, 0.8, 1.2))
+    edge = middle - outward * (half_joint * within(edit rng, 0.8, 1.2))
     corners = trim(corners, edge, outward.rotate(heading(wobble(edit rng, 0.025))))
   }
 
@@ -46,11 +46,19 @@ fn axes(along: Point) -> List<Point> {
   [along, along.perpendicular(), along * -1.0, along.perpendicular() * -1.0]
 }
 
-// The direction from one tile to another, at right angles to their joint. It's the same line from
-// either side, which is what keeps tiles from overlapping.
-fn across_joint(from: Seat, to: Seat) -> Point {
+// A point on the joint between two tiles, and the direction across it from the first. It's the same
+// line from either side, which is what keeps tiles from overlapping.
+fn joint(from: Seat, to: Seat) -> (Point, Point) {
   gap = to.at - from.at
-  (facing(from.along, gap) + facing(to.along, gap)).normalize_or_zero()
+  if from.layer == to.layer {
+    across = facing(from.along, gap) + facing(to.along, gap)
+    return (from.at.mix(to.at, 0.5), across.normalize_or_zero())
+  }
+
+  // The tile that's in front keeps its straight side, so that a figure has a clean outline.
+  (front, way) = if from.layer < to.layer { (from, 1.0) } else { (to, -1.0) }
+  outward = facing(front.along, gap)
+  (front.at + outward * (way * min(0.5, 0.6 * gap.dot(outward))), outward)
 }
 
 // The direction of whichever side of a tile best faces `toward`.

@@ -7,8 +7,8 @@ import ./plane { Point, distance, ease, floor_middle, floor_width, heading, marg
 // The tree sets the difficulty. Its main root pushes the floor up by `boldest` micrometers, and its
 // last branch by `faintest`. `diving` is the chance that a branch goes deep for a stretch.
 pub table Tree | label: Str | branches: Int | boldest: F64 | faintest: F64 | diving: F64 {
-  fig          | "Fig"      | 5             | 3800.0       | 1200.0        | 0.0
-  olive        | "Olive"    | 7             | 2200.0       | 700.0         | 0.4
+  fig          | "Fig"      | 5             | 3200.0       | 1200.0        | 0.0
+  olive        | "Olive"    | 7             | 1900.0       | 700.0         | 0.4
   cypress      | "Cypress"  | 9             | 1200.0       | 480.0         | 0.6
 }
 
