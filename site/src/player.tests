@@ -1,0 +1,40 @@
+// Steps that the page tests share. Places are in the floor's own units.
+import test_tabs { BrowserTab, TestColor, css, open_tab, wait }
+import ./plane { Point, floor_width, point }
+
+pub fn open_floor(address: Str = "/") -> BrowserTab {
+  tab = open_tab(address)
+  wait(50ms)
+  tab
+}
+
+pub fn in_pixels(tab: BrowserTab, at: Point) -> Point {
+  at * (tab.bounding_box(css(".floor")).width / floor_width)
+}
+
+pub fn point_to(tab: BrowserTab, at: Point) {
+  pixels = in_pixels(tab, at)
+  tab.point_at(css(".floor"), pixels.x, pixels.y)
+}
+
+pub fn drag_along(tab: BrowserTab, path: [Point]) {
+  point_to(tab, path[0])
+  tab.pointer_down()
+  for at in path[1..] { point_to(tab, at) }
+
+  tab.pointer_up()
+  wait(50ms)
+}
+
+pub fn color_on(tab: BrowserTab, canvas: Str, at: Point) -> TestColor {
+  pixels = in_pixels(tab, at)
+  tab.color_at(css(canvas), pixels.x, pixels.y)
+}
+
+// The lamp's transform is "translate(X Y)".
+pub fn lamp_place(tab: BrowserTab) -> Point {
+  transform = tab.attribute(css(".lamp"), "transform") else panic("the lamp has no transform")
+  numbers = transform.replace("translate(", "").replace(")", "").split(' ').list()
+  [x, y] = numbers.filter_map(it => it.to_float()) else panic("the transform has another form")
+  point(x.round(), y.round())
+}

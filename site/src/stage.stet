@@ -1,0 +1,48 @@
+// The floor and all that stands on it.
+import browser
+import ./game
+import ./hand
+import ./lamp { Lamp }
+import ./picture
+import ./plane { floor_middle, floor_width }
+import ./roots
+
+pub view Stage() {
+  <div class="stage">
+    <div
+      class="floor"
+      on.pointerdown={hand.press(event)}
+      on.pointermove={hand.move(event)}
+      on.pointerup={hand.release(event)}
+      on.pointercancel={hand.release(event)}
+    >
+      <svg viewBox="0 0 {floor_width} {floor_width}" aria-hidden="true"><Trunk/></svg>
+      <canvas
+        class="tiles"
+        role="img"
+        aria-label="A mosaic called {game.yard.plot.scene().title}"
+        on.mount={await picture.keep_painted(element)}
+      ></canvas>
+      <svg viewBox="0 0 {floor_width} {floor_width}" aria-hidden="true"><Lamp/></svg>
+    </div>
+  </div>
+}
+
+// The tree stands just outside the mosaic, where its main root goes under.
+view Trunk() {
+  live at = roots.entry(game.yard.branches)
+  live outward = @at - floor_middle
+  live quarter_turns = (@outward.y.atan2(@outward.x).to_degrees() / 90.0).round()
+
+  <g transform="translate({@at.x} {@at.y}) rotate({90.0 * @quarter_turns})">
+    for angle in [-78, -52, 54, 80] {
+      <path
+        class="leaf"
+        transform="rotate({angle}) translate({if angle.abs() > 60 { 1.5 } else { 0.3 }} 0)"
+        d="M 0 0 Q 1.4 -1.2 2.8 0 Q 1.4 1.2 0 0 H 2.2"
+      />
+    }
+    <circle class="bark" r="1.7"/>
+    for ring in [3, 2, 1] { <circle class="wood" r={0.45 * F64(ring)}/> }
+  </g>
+}
