@@ -15,6 +15,10 @@ body {
   background: var(--night);
 }
 
+main :is(h1, h2, p, ul, dl, dd) {
+  margin: 0;
+}
+
 /* The page: the floor fills the window's height, with a column of words beside it. */
 
 main {
@@ -51,12 +55,57 @@ h1 {
   padding: 1rem 0 calc(var(--stage) * 0.045);
 }
 
+/* The tools. */
+
+.lede { font: 1.15rem/1.4 var(--font-heading); }
+.advice { min-height: 2lh; color: var(--dim); }
+
+.tools {
+  display: grid;
+  grid-template-columns: repeat(3, 1fr);
+  gap: 0.5rem;
+}
+
+.tools button {
+  flex-direction: column;
+  gap: 0.3rem;
+  height: 4.25rem;
+  border: 1px solid var(--rule);
+  background: #1e1915;
+  color: var(--dim);
+}
+
+.tools svg { width: 1.4rem; height: 1.4rem; }
+
+.tools button[aria-pressed="true"] {
+  border-color: var(--amber);
+  background: #33260f;
+  color: var(--amber);
+}
+
 .lamp-height {
-  grid-template-columns: auto 1fr;
+  display: flex;
   align-items: center;
   gap: 1rem;
   color: var(--dim);
+  white-space: nowrap;
 }
+
+.lamp-height input { flex: 1; }
+
+.chalk-count { display: flex; align-items: center; }
+.chalk-count p { flex: 1; color: #ff9fc0; font-variant-numeric: tabular-nums; }
+
+.signs {
+  display: grid;
+  gap: 0.5rem;
+  padding: 1rem 0 0;
+  border-top: 1px solid var(--rule);
+  list-style: none;
+  color: var(--dim);
+}
+
+.signs strong { color: var(--cream); }
 
 /* The floor. Lengths inside its drawings are in tiles. */
 
@@ -74,10 +123,13 @@ h1 {
   position: relative;
   height: 100%;
   box-shadow: 0 0 0 4px #2b241e, 0 0 30px 4px #000;
-  cursor: grab;
+  cursor: crosshair;
   touch-action: none;
   user-select: none;
 }
+
+.floor.grabs { cursor: grab; }
+.floor.grabs:active { cursor: grabbing; }
 
 .floor > canvas,
 .floor > svg {
@@ -92,6 +144,7 @@ h1 {
   pointer-events: none;
 }
 
+.tip { fill: #fff2; stroke: #fff; stroke-width: 0.09; filter: drop-shadow(0 0 0.08px #000); }
 .leaf { fill: #4d6b3a; stroke: #24361c; stroke-width: 0.07; }
 .bark { fill: #4a3222; stroke: #4a3222; stroke-width: 0.3; stroke-dasharray: 0.45 0.15; }
 .wood { fill: #a37c50; stroke: #75542f; stroke-width: 0.08; }

@@ -1,6 +1,6 @@
 import site
-import ./lamp
 import ./stage { Stage }
+import ./toolbox { Toolbox }
 
 const config = site.Config { base: "./", wasm: ["site/src/relief"] }
 
@@ -11,7 +11,7 @@ view Page() {
     </header>
     <Stage/>
     <div class="panel">
-      <lamp.HeightSlider/>
+      <Toolbox/>
     </div>
   </main>
 }

@@ -5,6 +5,7 @@ import ./findings { Finding }
 import ./ground { Bed, Ground }
 import ./heave
 import ./mosaic { Tile }
+import ./plane { Point, distance_to_segment }
 import ./roots { Branch, Tree }
 import ./scenes { Scene }
 import ./scoring { Chalk }
@@ -50,4 +51,16 @@ fn settle(tiles: [Tile], beds: [Bed], branches: [Branch]) -> List<Slab> {
 
 pub fn Courtyard.findings(self, chalk: Chalk) -> List<Finding> {
   List.filled_by(@branches.size, branch => findings.finding(@ground.beds, chalk, branch))
+}
+
+// The chalk and the sponge touch each tile whose center is within this distance.
+pub const stroke_radius = 1.1
+
+pub fn Courtyard.tiles_along(self, from: Point, to: Point) -> List<Size> {
+  var touched = List<Size>()
+  for index, slab in @slabs {
+    if distance_to_segment(slab.tile.center, from, to) < stroke_radius { touched.push(index) }
+  }
+
+  touched
 }

@@ -14,3 +14,17 @@ test "the tiles that have moved are exactly those that can be missed" {
 }
 
 expect Plot { tree: :olive, number: 9999 }.next() == Plot { tree: :olive, number: 1 }
+
+test "one stroke along each branch scores at least 85, and chalk everywhere at most 30" {
+  set_time_limit(120s)
+  yard = Courtyard(Plot {
+    tree: each(Tree.fig, Tree.olive, Tree.cypress),
+    number: each(1, 2, 3, 4, 9999),
+  })
+
+  nodes = yard.branches.flat_map(branch => branch.nodes)
+  traced: Chalk =
+    Set.of(nodes.flat_map(node => yard.tiles_along(node.at, node.at)).map(it => Int(it)))
+  expect scoring.score(yard.ground.beds, traced) >= 85
+  expect scoring.score(yard.ground.beds, Set.of(List.filled_by(yard.slabs.size, i => i))) <= 30
+}

@@ -1,4 +1,44 @@
 // The courtyard that's being played, and the player's progress in it.
+import extra/undo { History }
 import ./courtyard { Courtyard, Plot }
+import ./plane { Point }
+import ./scoring { Chalk }
 
 pub var yard = Courtyard(Plot {})
+pub var chalk: Chalk = Set()
+
+var history = History<Chalk>.new()
+
+// While a stroke is being made, this is the chalk from before it.
+var before_stroke: Chalk? = none
+
+pub live can_undo = @history.can_undo()
+pub live can_redo = @history.can_redo()
+
+// Chalks or wipes the tiles along a line. Until `end_stroke`, it's all one step to undo.
+pub fn stroke(from: Point, to: Point, is_wiping: Bool) {
+  if @before_stroke is none { @before_stroke = @chalk }
+  for tile in @yard.tiles_along(from, to) {
+    if is_wiping { @chalk.swap_remove(tile) } else { @chalk.add(tile) }
+  }
+}
+
+pub fn end_stroke() {
+  before = @before_stroke.take() else return
+  if before != @chalk { @history.record(before) }
+}
+
+pub fn wash() {
+  end_stroke()
+  @history.change(edit @chalk, it => it.clear())
+}
+
+pub fn undo_stroke() {
+  end_stroke()
+  @history.undo(edit @chalk)
+}
+
+pub fn redo_stroke() {
+  end_stroke()
+  @history.redo(edit @chalk)
+}

@@ -1,34 +1,83 @@
-// Turns what the pointer does on the floor into moves of the lamp.
+// Turns what the pointer does on the floor into moves of the lamp and strokes of chalk.
+import ./game
 import ./lamp
 import ./plane { Point, distance, floor_width, point }
 
+pub table Tool | label: Str {
+  lamp         | "Lamp"
+  chalk        | "Chalk"
+  sponge       | "Sponge"
+}
+
 // A lamp that's picked up keeps its `offset` from the pointer, so that it doesn't jump.
-data Drag { pointer: Int, offset: Point }
+type Grip = on_lamp(offset: Point) | stroking(last: Point)
+data Drag { pointer: Int, grip: Grip }
+
+pub var tool = Tool.lamp
+
+// Where the hand is over the floor, whether or not it's pressing.
+pub var tip: Point? = none
 
 var drag: Drag? = none
+
+// The lamp can be picked up whichever tool is chosen.
+pub live reaches_for_lamp = match @drag {
+  some(drag) => drag.grip is :on_lamp(_)
+  none => @tool == :lamp or (@tip is some(tip) and is_on_lamp(tip))
+}
+
+pub fn choose(chosen: Tool) {
+  let_go()
+  @tool = chosen
+}
 
 fn place_of(event: PointerEvent) -> Point { point(event.x, event.y) * (floor_width / event.width) }
 
 // The lamp's body lies below and to the right of its flame.
-fn is_on_lamp(at: Point) -> Bool { distance(at, lamp.at + point(0.8, 1.0)) < 2.0 }
+fn is_on_lamp(at: Point) -> Bool { distance(at, lamp.at + point(0.8, 1.0)) < 2.3 }
 
+fn grip_at(at: Point) -> Grip {
+  if is_on_lamp(at) { return :on_lamp(lamp.at - at) }
+  if @tool == :lamp { :on_lamp(point(0, 0)) } else { :stroking(at) }
+}
+
+// The first finger has the floor until it lifts, so a second one can't drag a line across it.
 pub fn press(event: PointerEvent) {
-  if @drag is not none or event.button != 0 { return }
-  at = place_of(event)
-  @drag = Drag {
-    pointer: event.id,
-    offset: if is_on_lamp(at) { lamp.at - at } else { point(0, 0) },
-  }
-
+  if event.button != 0 or (@drag is some(drag) and drag.pointer != event.id) { return }
+  let_go()
+  @drag = Drag { pointer: event.id, grip: grip_at(place_of(event)) }
   move(event)
 }
 
 pub fn move(event: PointerEvent) {
-  if @drag is some(drag) and drag.pointer == event.id {
-    lamp.move_to(place_of(event) + drag.offset)
+  if @drag is some(drag) and drag.pointer != event.id { return }
+  at = place_of(event)
+  @tip = at
+  match @drag?.grip {
+    some(:on_lamp(offset)) => lamp.move_to(at + offset)
+    some(:stroking(last)) => {
+      game.stroke(last, at, @tool == :sponge)
+      @drag = Drag { pointer: event.id, grip: :stroking(at) }
+    }
+    none => return
   }
 }
 
 pub fn release(event: PointerEvent) {
-  if @drag?.pointer == event.id { @drag = none }
+  if @drag?.pointer == event.id { let_go() }
+}
+
+pub fn leave() { @tip = none }
+
+pub fn let_go() {
+  @drag = none
+  game.end_stroke()
+}
+
+// A button or a key that's let go in another window is never reported.
+task let_go_with_the_focus {
+  loop {
+    await Window.wait_for(["blur"])
+    let_go()
+  }
 }

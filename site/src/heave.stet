@@ -6,11 +6,9 @@ import ./roots { Branch, Node }
 // A tile is 25 mm wide.
 pub const micrometers_per_unit = 25_000.0
 
-// The earth spreads a root's push this far past its sides.
-const spread = 0.9
-
+// The earth spreads a root's push past its sides, to about the width of one stroke of chalk.
 fn push_from(node: Node, at: Point) -> F64 {
-  reach = node.radius + spread
+  reach = 1.0 + node.radius / 2.0
   node.push * (1.0 - (at - node.at).length_squared() / (reach * reach))
 }
 

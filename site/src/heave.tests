@@ -4,7 +4,7 @@ fn straight(x: F64, push: F64) -> Branch {
     nodes: List.filled_by(21, i => Node {
       at: point(x, F64(i) / 2.0),
       angle: 0.0,
-      radius: 1.1,
+      radius: 2.0,
       push,
     }),
   }

@@ -1,6 +1,7 @@
 // Steps that the page tests share. Places are in the floor's own units.
 import test_tabs { BrowserTab, TestColor, css, open_tab, wait }
-import ./plane { Point, floor_width, point }
+import ./courtyard { Courtyard }
+import ./plane { Point, distance, floor_width, point }
 
 pub fn open_floor(address: Str = "/") -> BrowserTab {
   tab = open_tab(address)
@@ -37,4 +38,16 @@ pub fn lamp_place(tab: BrowserTab) -> Point {
   numbers = transform.replace("translate(", "").replace(")", "").split(' ').list()
   [x, y] = numbers.filter_map(it => it.to_float()) else panic("the transform has another form")
   point(x.round(), y.round())
+}
+
+// Whether anything is drawn over the middle of the tile that's nearest to a place.
+pub fn shows_mark(tab: BrowserTab, yard: Courtyard, near: Point) -> Bool {
+  wait(50ms)
+  slab = yard.slabs.min_by(it => distance(it.tile.center, near)) else panic("there are no tiles")
+  color_on(tab, ".marks", slab.tile.center).a > 0
+}
+
+pub fn chalk_count(tab: BrowserTab) -> Int {
+  words = tab.texts(css(".chalk-count p"))[0]
+  words.cut(' ').0.to_int() else panic("the count doesn't start with a number")
 }

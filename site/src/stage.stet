@@ -1,8 +1,10 @@
 // The floor and all that stands on it.
 import browser
+import ./courtyard { stroke_radius }
 import ./game
 import ./hand
 import ./lamp { Lamp }
+import ./marks
 import ./picture
 import ./plane { floor_middle, floor_width }
 import ./roots
@@ -11,10 +13,12 @@ pub view Stage() {
   <div class="stage">
     <div
       class="floor"
+      class.grabs={hand.reaches_for_lamp}
       on.pointerdown={hand.press(event)}
       on.pointermove={hand.move(event)}
       on.pointerup={hand.release(event)}
       on.pointercancel={hand.release(event)}
+      on.pointerleave={hand.leave()}
     >
       <svg viewBox="0 0 {floor_width} {floor_width}" aria-hidden="true"><Trunk/></svg>
       <canvas
@@ -23,7 +27,17 @@ pub view Stage() {
         aria-label="A mosaic called {game.yard.plot.scene().title}"
         on.mount={await picture.keep_painted(element)}
       ></canvas>
-      <svg viewBox="0 0 {floor_width} {floor_width}" aria-hidden="true"><Lamp/></svg>
+      <canvas
+        class="marks"
+        aria-hidden="true"
+        on.mount={await marks.keep_painted(element)}
+      ></canvas>
+      <svg viewBox="0 0 {floor_width} {floor_width}" aria-hidden="true">
+        <Lamp/>
+        if hand.tip is some(tip) and not hand.reaches_for_lamp {
+          <circle class="tip" cx={tip.x} cy={tip.y} r={stroke_radius}/>
+        }
+      </svg>
     </div>
   </div>
 }

@@ -1,0 +1,44 @@
+// Draws the chalk, on a clear canvas that lies over the floor.
+import browser
+import shading
+import ./game
+import ./pens { Pen }
+import ./plane { floor_width }
+
+pub fn keep_painted(canvas: HTMLCanvasElement) {
+  pen = pens.prepare(canvas, pens.fitting_side(canvas)) else return
+  dust = chalk_dust(pen) else return
+  loop {
+    drawn = game.chalk
+    pen.clear_rect(0, 0, floor_width, floor_width)
+    draw_chalk(pen, dust)
+    await until game.chalk != drawn
+    _ = await Window.next_frame()
+  }
+}
+
+// The whole of each chalked tile is dusted, so that it's plain which ones will be judged.
+fn draw_chalk(pen: Pen, dust: CanvasPattern) {
+  pen.fill_style = dust
+  for index in game.chalk {
+    pens.outline(pen, game.yard.slabs[index].tile.corners)
+    pen.fill()
+  }
+}
+
+// Grainy hatching, in a pink that no stone has. The relief shows through it.
+fn chalk_dust(pen: Pen) -> CanvasPattern? {
+  side = 60
+  var pixels = List<u8>()
+  for pixel in 0..side * side {
+    is_on_hatch = (pixel % side + pixel / side) % 6 < 3
+    opacity = (if is_on_hatch { 130 } else { 10 }) + 125 * shading.random(pixel)
+    pixels.extend([255, 140, 180, u8(opacity.to_int_clamped(0, 255))])
+  }
+
+  swatch = OffscreenCanvas(side, side)
+  (try swatch.get_context("2d")).put_image_data(ImageData(pixels, side), 0, 0)
+  pattern = try pen.create_pattern(swatch, "repeat")
+  pattern.set_transform(a: 0.055, d: 0.055)
+  pattern
+}

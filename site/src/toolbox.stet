@@ -1,0 +1,69 @@
+// What stands beside the floor while the player is tracing.
+import icons { Icon }
+import ./game
+import ./hand { Tool }
+import ./lamp
+
+table advice(tool: Tool) -> Str {
+  :lamp   => "Drag the lamp around. A root shows best when the light falls across it, from a few tiles away."
+  :chalk  => "Draw along the crest of each root. You can still pick the lamp up and move it."
+  :sponge => "Rub out any chalk that you no longer believe in."
+}
+
+pub view Toolbox() {
+  <p class="lede">
+    "The {game.yard.plot.tree.name} at the edge of this floor has pushed its roots under the sea. "
+    "Find them by lamplight, and chalk where they run."
+  </p>
+  <div class="tools" role="group" aria-label="Tools">
+    for tool in Tool.all {
+      <button aria-pressed={hand.tool == tool} on.click={hand.choose(tool)}>
+        match tool {
+          :lamp => <Icon name={icons.flame}/>
+          :chalk => <Icon name={icons.pencil_line}/>
+          :sponge => <Icon name={icons.eraser}/>
+        }
+        {tool.label}
+      </button>
+    }
+  </div>
+  <p class="advice">{advice(hand.tool)}</p>
+  <lamp.HeightSlider/>
+  <ChalkCount/>
+  <Signs/>
+}
+
+view ChalkCount() {
+  <div class="chalk-count">
+    <p role="status">"{game.chalk.size.with_noun("tile", "tiles")} chalked"</p>
+    <button
+      class="ghost icon"
+      aria-label="Undo"
+      disabled={not game.can_undo}
+      on.click={game.undo_stroke()}
+    >
+      <Icon name={icons.undo_2}/>
+    </button>
+    <button
+      class="ghost icon"
+      aria-label="Redo"
+      disabled={not game.can_redo}
+      on.click={game.redo_stroke()}
+    >
+      <Icon name={icons.redo_2}/>
+    </button>
+    <button class="ghost" disabled={game.chalk.is_empty()} on.click={game.wash()}>
+      "Wash off"
+    </button>
+  </div>
+}
+
+view Signs() {
+  <ul class="signs" aria-label="What to look for">
+    <li><strong>"Glints"</strong>" on tiles that tilt toward the flame."</li>
+    <li>
+      <strong>"Shadows"</strong>" that swing round as the lamp passes. A dark stone stays put."
+    </li>
+    <li><strong>"Joints"</strong>" that have widened, or bent out of line."</li>
+  </ul>
+}
