@@ -107,6 +107,43 @@ h1 {
 
 .signs strong { color: var(--cream); }
 
+.onward { height: 3rem; margin-top: auto; font-size: 1.05rem; }
+
+/* The results. */
+
+.score {
+  display: flex;
+  align-items: baseline;
+  justify-content: space-between;
+  gap: 0.75rem;
+  outline: none;
+}
+
+.score p { color: var(--dim); white-space: nowrap; }
+.score strong { font: 3.25rem/1 var(--font-heading); color: var(--amber); }
+.score h2 { font: italic 1.3rem/1.15 var(--font-heading); text-align: end; }
+
+.discoveries { display: flex; gap: 2rem; }
+.discoveries dt { color: var(--dim); }
+.discoveries dd { font: 1.6rem var(--font-heading); }
+
+.tally { display: grid; grid-template-columns: 1fr; gap: 0; }
+
+.tally div {
+  display: flex;
+  padding: 0.25rem 0;
+  border-top: 1px solid var(--rule);
+}
+
+.tally div::before { content: ""; width: 1.5rem; font-weight: 700; }
+.tally .found::before { content: "✓"; color: #6fe39a; }
+.tally .missed::before { content: "●"; color: #ffd23f; }
+.tally .falsely-marked::before { content: "✕"; color: #ff6161; }
+.tally dt { flex: 1; color: inherit; }
+.tally dd { font-variant-numeric: tabular-nums; }
+
+.small-print { font-size: 0.78rem; line-height: 1.4; color: var(--dim); }
+
 /* The floor. Lengths inside its drawings are in tiles. */
 
 .stage {

@@ -1,4 +1,8 @@
 import site
+import widgets/dialog
+import ./game
+import ./moves
+import ./results { Results }
 import ./stage { Stage }
 import ./toolbox { Toolbox }
 
@@ -11,7 +15,13 @@ view Page() {
     </header>
     <Stage/>
     <div class="panel">
-      <Toolbox/>
+      if game.outcome is some(report) {
+        <Results report={report}/>
+      } else {
+        <Toolbox/>
+        <button class="primary onward" on.click={moves.lift_tiles()}>"Lift the tiles"</button>
+      }
     </div>
+    <dialog.ConfirmDialog/>
   </main>
 }

@@ -2,10 +2,15 @@
 import extra/undo { History }
 import ./courtyard { Courtyard, Plot }
 import ./plane { Point }
+import ./report { Report }
 import ./scoring { Chalk }
 
 pub var yard = Courtyard(Plot {})
 pub var chalk: Chalk = Set()
+
+// This is none until the tiles are lifted.
+pub var outcome: Report? = none
+pub live is_lifted = @outcome is not none
 
 var history = History<Chalk>.new()
 
@@ -42,3 +47,5 @@ pub fn redo_stroke() {
   end_stroke()
   @history.redo(edit @chalk)
 }
+
+pub fn lift() { @outcome = Report(@yard, @chalk) }

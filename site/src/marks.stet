@@ -1,11 +1,13 @@
-// Draws the chalk, on a clear canvas that lies over the floor.
+// Draws the chalk, and later each tile's verdict, on a clear canvas that lies over the floor.
 import browser
 import shading
 import ./game
+import ./mosaic { Tile }
 import ./pens { Pen }
 import ./plane { floor_width }
+import ./scoring { Verdict }
 
-pub fn keep_painted(canvas: HTMLCanvasElement) {
+pub fn follow_chalk(canvas: HTMLCanvasElement) {
   pen = pens.prepare(canvas, pens.fitting_side(canvas)) else return
   dust = chalk_dust(pen) else return
   loop {
@@ -41,4 +43,32 @@ fn chalk_dust(pen: Pen) -> CanvasPattern? {
   pattern = try pen.create_pattern(swatch, "repeat")
   pattern.set_transform(a: 0.055, d: 0.055)
   pattern
+}
+
+// Each verdict has a sign of its own as well as a color, for those who can't tell the colors apart.
+pub fn show_verdicts(canvas: HTMLCanvasElement, verdicts: [Verdict]) {
+  pen = pens.prepare(canvas, pens.fitting_side(canvas)) else return
+  pen.line_cap = :round
+  for index, verdict in verdicts {
+    tile = game.yard.slabs[index].tile
+    match verdict {
+      :found => stamp(pen, tile, "#6fe39a", "M -0.24 -0.06 L -0.08 0.12 L 0.18 -0.24", 0.13)
+      :missed => stamp(pen, tile, "#ffd23f", "M 0 0 h 0.01", 0.42)
+      :falsely_marked =>
+        stamp(pen, tile, "#ff6161", "M -0.2 -0.2 L 0.2 0.2 M 0.2 -0.2 L -0.2 0.2", 0.13)
+      :left_alone => continue
+    }
+  }
+}
+
+fn stamp(pen: Pen, tile: Tile, color: Str, sign: Str, thickness: F64) {
+  pens.outline(pen, tile.corners)
+  pen.fill_style = "#0006"
+  pen.fill()
+  pen.save()
+  pen.translate(tile.center.x, tile.center.y)
+  pen.stroke_style = color
+  pen.line_width = thickness
+  pen.stroke(Path2D(sign))
+  pen.restore()
 }

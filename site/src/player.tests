@@ -51,3 +51,9 @@ pub fn chalk_count(tab: BrowserTab) -> Int {
   words = tab.texts(css(".chalk-count p"))[0]
   words.cut(' ').0.to_int() else panic("the count doesn't start with a number")
 }
+
+// A path for the pointer that follows one branch of the root.
+pub fn crest_of(yard: Courtyard, branch: Size) -> List<Point> {
+  nodes = yard.branches[branch].nodes
+  List.filled_by(12, i => nodes[1 + i * (nodes.size - 2) / 11].at)
+}

@@ -27,11 +27,11 @@ pub view Stage() {
         aria-label="A mosaic called {game.yard.plot.scene().title}"
         on.mount={await picture.keep_painted(element)}
       ></canvas>
-      <canvas
-        class="marks"
-        aria-hidden="true"
-        on.mount={await marks.keep_painted(element)}
-      ></canvas>
+      if game.outcome is some(report) {
+        <canvas class="marks" on.mount={marks.show_verdicts(element, report.verdicts)}></canvas>
+      } else {
+        <canvas class="marks" on.mount={await marks.follow_chalk(element)}></canvas>
+      }
       <svg viewBox="0 0 {floor_width} {floor_width}" aria-hidden="true">
         <Lamp/>
         if hand.tip is some(tip) and not hand.reaches_for_lamp {

@@ -1,0 +1,36 @@
+// What stands beside the floor once the tiles have been lifted.
+import ./report { Report, in_millimeters }
+
+pub view Results(report: Report) {
+  live tally = report.tally
+
+  <div class="score" tabindex="-1" autofocus>
+    <p><strong>"{@tally.score()}"</strong>" / 100"</p>
+    <h2>{report.remark()}</h2>
+  </div>
+  <dl class="discoveries">
+    <div>
+      <dt>"Branches found"</dt>
+      <dd>"{report.branches_found()} of {report.branches_showing()}"</dd>
+    </div>
+    <div>
+      <dt>"Shallowest bulge noticed"</dt>
+      <dd>
+        if report.shallowest() is some(least) { {in_millimeters(least.bulge)} } else { "None" }
+      </dd>
+    </div>
+  </dl>
+  <dl class="tally">
+    <div class="found"><dt>"Tiles found"</dt><dd>{@tally.found.with_commas()}</dd></div>
+    <div class="missed"><dt>"Missed"</dt><dd>{@tally.missed.with_commas()}</dd></div>
+    <div class="falsely-marked">
+      <dt>"Falsely marked"</dt>
+      <dd>{@tally.falsely_marked.with_commas()}</dd>
+    </div>
+    <div><dt>"Correctly left alone"</dt><dd>{@tally.left_alone.with_commas()}</dd></div>
+  </dl>
+  <p class="small-print">
+    "The score is the tiles that you found, as a share of those found, missed or falsely marked. "
+    "A root too deep to move a tile never counts against you."
+  </p>
+}
