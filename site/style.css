@@ -47,6 +47,12 @@ h1 {
   line-height: 1.1;
 }
 
+.floor-name { display: flex; align-items: center; margin-block: -0.3rem; }
+.floor-name p { flex: 1; color: var(--dim); }
+.trees { display: flex; width: 100%; }
+.trees button { flex: 1; padding-inline: 0.4rem; }
+.trees small { font-style: italic; color: var(--dim); }
+
 .panel {
   grid-area: panel;
   display: flex;
@@ -139,9 +145,10 @@ h1 {
 .tally .found::before { content: "✓"; color: #6fe39a; }
 .tally .missed::before { content: "●"; color: #ffd23f; }
 .tally .falsely-marked::before { content: "✕"; color: #ff6161; }
-.tally dt { flex: 1; color: inherit; }
+.tally dt { flex: 1; font: inherit; color: inherit; }
 .tally dd { font-variant-numeric: tabular-nums; }
 
+.aspects [role="tabpanel"] { margin: 0; padding: 0.6rem 0 0; }
 .small-print { font-size: 0.78rem; line-height: 1.4; color: var(--dim); }
 
 /* The floor. Lengths inside its drawings are in tiles. */
@@ -165,11 +172,13 @@ h1 {
   user-select: none;
 }
 
+.floor.by-day { pointer-events: none; }
 .floor.grabs { cursor: grab; }
 .floor.grabs:active { cursor: grabbing; }
 
-.floor > canvas,
-.floor > svg {
+.floor canvas,
+.floor > svg,
+.excavation {
   position: absolute;
   inset: 0;
   width: 100%;
@@ -199,8 +208,40 @@ h1 {
   paint-order: stroke;
 }
 
+.excavation.put-away { visibility: hidden; }
+
+.excavation li {
+  position: absolute;
+  translate: -50% -50%;
+  padding: 0.1em 0.55em;
+  border-radius: 1em;
+  background: #14110fe6;
+  font-size: max(0.6rem, var(--stage) * 0.017);
+  list-style: none;
+  white-space: nowrap;
+}
+
+.branch-found { color: #8ff0b2; }
+.branch-missed { color: #ffd23f; }
+.branch-too_deep { color: var(--dim); }
+
+.ring {
+  position: absolute;
+  translate: -50% -50%;
+  width: 7%;
+  height: 7%;
+  border: 3px solid #fff;
+  border-radius: 50%;
+  box-shadow: 0 0 0 2px #000a, inset 0 0 0 2px #000a;
+}
+
 @media (prefers-reduced-motion: no-preference) {
+  .excavation :is(canvas, li, .ring) { animation: dawn 0.8s ease-out; }
   .flame { animation: flicker 1.7s ease-in-out infinite; }
+}
+
+@keyframes dawn {
+  from { opacity: 0; }
 }
 
 @keyframes flicker {

@@ -1,6 +1,8 @@
 import site
 import widgets/dialog
+import widgets/tooltips
 import ./game
+import ./masthead { Masthead }
 import ./moves
 import ./results { Results }
 import ./stage { Stage }
@@ -10,18 +12,26 @@ const config = site.Config { base: "./", wasm: ["site/src/relief"] }
 
 view Page() {
   <main class="dark">
-    <header>
-      <h1>"Roots Beneath the Mosaic"</h1>
-    </header>
-    <Stage/>
+    <Masthead/>
+    <Stage key={(game.yard.plot.tree, game.yard.plot.number)}/>
     <div class="panel">
       if game.outcome is some(report) {
         <Results report={report}/>
+        <button
+          class="primary onward"
+          on.click={
+            // This takes the place of "Lift the tiles", so a double click there mustn't press it.
+            if event.click_count < 2 { moves.go_to(game.yard.plot.next()) }
+          }
+        >
+          "Next floor"
+        </button>
       } else {
         <Toolbox/>
         <button class="primary onward" on.click={moves.lift_tiles()}>"Lift the tiles"</button>
       }
     </div>
+    <tooltips.Tooltips/>
     <dialog.ConfirmDialog/>
   </main>
 }

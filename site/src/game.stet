@@ -5,12 +5,21 @@ import ./plane { Point }
 import ./report { Report }
 import ./scoring { Chalk }
 
+// The two ways to look at a floor that has been judged.
+pub table Aspect | label: Str {
+  roots          | "The roots"
+  tracing        | "Your tracing"
+}
+
 pub var yard = Courtyard(Plot {})
 pub var chalk: Chalk = Set()
 
 // This is none until the tiles are lifted.
 pub var outcome: Report? = none
+pub var aspect = Aspect.roots
+
 pub live is_lifted = @outcome is not none
+pub live shows_roots = @is_lifted and @aspect == :roots
 
 var history = History<Chalk>.new()
 
@@ -48,4 +57,17 @@ pub fn redo_stroke() {
   @history.redo(edit @chalk)
 }
 
-pub fn lift() { @outcome = Report(@yard, @chalk) }
+pub fn start(plot: Plot) {
+  @yard = Courtyard(plot)
+  @chalk.clear()
+  @history.clear()
+  @before_stroke = none
+  @outcome = none
+}
+
+pub fn lift() {
+  @outcome = Report(@yard, @chalk)
+  @aspect = :roots
+}
+
+pub fn look_at(chosen: Aspect) { @aspect = chosen }

@@ -19,6 +19,8 @@ fn first_place() -> Point {
   (node.at + aside).map(it => it.clamp(5.0, floor_width - 5.0))
 }
 
+pub fn reset() { @at = first_place() }
+
 pub fn move_to(place: Point) {
   @at = nearest_on_floor(place)
   @has_moved = true

@@ -1,7 +1,7 @@
 // Lights a surface from one low point, with the shadows and glints that its heights call for. This
 // runs for a million pixels in each frame, so its loops are kept simple enough to be vectorized.
 import shading { Rgb, rgb }
-import ./plane { Point }
+import ./plane { Point, point }
 import ./surface { Surface }
 
 // The light is half as bright at `reach` from its foot. `sky` falls everywhere, even in shadow.
@@ -15,6 +15,14 @@ pub fn lamplight(at: Point, height: F64) -> Light {
     color: rgb(2.7, 1.95, 1.15),
     sky: rgb(0.018, 0.03, 0.065),
   }
+}
+
+pub const daylight = Light {
+  at: point(-30, -45),
+  height: 95,
+  reach: 300,
+  color: rgb(1.2, 1.05, 0.82),
+  sky: rgb(0.2, 0.23, 0.3),
 }
 
 // How the lamp sees one row of pixels. `across` and `down` are their offsets from it, and `ranges`

@@ -1,4 +1,3 @@
-import ./plane { point }
 import ./surface { Spot }
 
 // A level gray floor with 10 pixels to a unit, and a ridge that runs down it from x = 20 to 21.

@@ -38,11 +38,7 @@ fn chalk_dust(pen: Pen) -> CanvasPattern? {
     pixels.extend([255, 140, 180, u8(opacity.to_int_clamped(0, 255))])
   }
 
-  swatch = OffscreenCanvas(side, side)
-  (try swatch.get_context("2d")).put_image_data(ImageData(pixels, side), 0, 0)
-  pattern = try pen.create_pattern(swatch, "repeat")
-  pattern.set_transform(a: 0.055, d: 0.055)
-  pattern
+  pens.pattern(pen, pixels, side, 3.3)
 }
 
 // Each verdict has a sign of its own as well as a color, for those who can't tell the colors apart.
@@ -53,7 +49,7 @@ pub fn show_verdicts(canvas: HTMLCanvasElement, verdicts: [Verdict]) {
     tile = game.yard.slabs[index].tile
     match verdict {
       :found => stamp(pen, tile, "#6fe39a", "M -0.24 -0.06 L -0.08 0.12 L 0.18 -0.24", 0.13)
-      :missed => stamp(pen, tile, "#ffd23f", "M 0 0 h 0.01", 0.42)
+      :missed => stamp(pen, tile, "#ffd23f", "M 0 0 h 0.01", 0.32)
       :falsely_marked =>
         stamp(pen, tile, "#ff6161", "M -0.2 -0.2 L 0.2 0.2 M 0.2 -0.2 L -0.2 0.2", 0.13)
       :left_alone => continue
@@ -62,11 +58,11 @@ pub fn show_verdicts(canvas: HTMLCanvasElement, verdicts: [Verdict]) {
 }
 
 fn stamp(pen: Pen, tile: Tile, color: Str, sign: Str, thickness: F64) {
-  pens.outline(pen, tile.corners)
-  pen.fill_style = "#0006"
-  pen.fill()
   pen.save()
   pen.translate(tile.center.x, tile.center.y)
+  pen.stroke_style = "#14110f"
+  pen.line_width = thickness + 0.16
+  pen.stroke(Path2D(sign))
   pen.stroke_style = color
   pen.line_width = thickness
   pen.stroke(Path2D(sign))

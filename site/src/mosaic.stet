@@ -9,8 +9,8 @@ import ./scenes { Scene, Stone }
 // The corners go clockwise, and make a convex shape.
 pub data Tile { center: Point, corners: List<Point>, stone: Stone }
 
-const half_joint = 0.04
-const half_uncut = 0.8
+const half_joint = 0.038
+const half_uncut = 0.9
 
 // A scene is always laid in the same way.
 pub fn tiles(scene: Scene) -> List<Tile> {
@@ -20,7 +20,7 @@ pub fn tiles(scene: Scene) -> List<Tile> {
   for seat in seats { crowd.add(seat.at) }
 
   List.filled_by(seats.size, index => {
-    others = crowd.near(seats[index].at, 2.3).filter(other => other != index)
+    others = crowd.near(seats[index].at, 3.0 * half_uncut).filter(other => other != index)
     cut(seats[index], others.map(other => seats[other]), edit rng)
   })
 }
@@ -36,7 +36,7 @@ fn cut(seat: Seat, neighbors: [Seat], edit rng: Rng) -> Tile {
 
     // The tiles are cut by hand, so no two joints are quite alike.
     edge = middle - outward * (half_joint * within(edit rng, 0.8, 1.2))
-    corners = trim(corners, edge, outward.rotate(heading(wobble(edit rng, 0.025))))
+    corners = trim(corners, edge, outward.rotate(heading(wobble(edit rng, 0.02))))
   }
 
   Tile { center: seat.at, corners, stone: seat.stone }
@@ -63,7 +63,13 @@ fn joint(from: Seat, to: Seat) -> (Point, Point) {
 
 // The direction of whichever side of a tile best faces `toward`.
 fn facing(along: Point, toward: Point) -> Point {
-  axes(along).max_by(axis => axis.dot(toward)) else along
+  axis = if along.dot(toward).abs() >= along.cross(toward).abs() {
+    along
+  } else {
+    along.perpendicular()
+  }
+
+  axis * axis.dot(toward).sign()
 }
 
 // Cuts off what lies beyond the line through `edge`.

@@ -1,7 +1,9 @@
 // The steps that take the game from one stage to the next, and the questions that guard them.
 import widgets/dialog
+import ./courtyard { Plot }
 import ./game
 import ./hand
+import ./lamp
 
 pub action lift_tiles() {
   skip if running
@@ -20,4 +22,25 @@ pub action lift_tiles() {
 
   hand.choose(:lamp)
   game.lift()
+}
+
+pub action go_to(plot: Plot) {
+  skip if running
+
+  if plot == game.yard.plot { return }
+  if not game.is_lifted and not game.chalk.is_empty() {
+    detail = "Your chalk will be washed off without being judged."
+    if not await dialog.confirm(
+      "Leave this floor?",
+      detail: detail,
+      accept: "Leave",
+      decline: "Stay",
+    ) {
+      return
+    }
+  }
+
+  hand.choose(:lamp)
+  game.start(plot)
+  lamp.reset()
 }

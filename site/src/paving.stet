@@ -1,5 +1,6 @@
 // Models the tiles and their grout on a surface.
 import shading { Rgb, mix, noise, rgb, saturate, smoothstep, srgb }
+import ./earth
 import ./plane { Point }
 import ./slabs { Slab }
 import ./surface { Side, Spot, Surface }
@@ -10,7 +11,8 @@ const grout_depth: F32 = 0.005
 // A slab, with what would be slow to work out for each of its pixels.
 type Face { slab: Slab, inward: List<Point>, color: Rgb, gloss: F32 }
 
-pub fn pave(slabs: [Slab], side: Side) -> Surface {
+// `lifted` says of each slab whether it has been taken up, which leaves soil in its place.
+pub fn pave(slabs: [Slab], lifted: [Bool], side: Side) -> Surface {
   var floor = Surface(side)
 
   // Each pixel of grout goes with the nearest tile, and rises with it.
@@ -21,7 +23,7 @@ pub fn pave(slabs: [Slab], side: Side) -> Surface {
       depth = face.depth(at)
       if depth <= nearest[pixel] { return none }
       nearest[pixel] = depth
-      face.spot(at, depth, pixel)
+      if lifted[index] { earth.soil(at) } else { face.spot(at, depth, pixel) }
     })
   }
 

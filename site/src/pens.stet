@@ -25,3 +25,12 @@ pub fn outline(pen: Pen, corners: [Point]) {
 
   pen.close_path()
 }
+
+// A fill that repeats a square picture, which is `side` pixels and `width` units across.
+pub fn pattern(pen: Pen, pixels: [u8], side: Int, width: F64) -> CanvasPattern? {
+  swatch = OffscreenCanvas(side, side)
+  (try swatch.get_context("2d")).put_image_data(ImageData(pixels, side), 0, 0)
+  fill = try pen.create_pattern(swatch, "repeat")
+  fill.set_transform(a: width / F64(side), d: width / F64(side))
+  fill
+}

@@ -43,8 +43,12 @@ pub fn lamp_place(tab: BrowserTab) -> Point {
 // Whether anything is drawn over the middle of the tile that's nearest to a place.
 pub fn shows_mark(tab: BrowserTab, yard: Courtyard, near: Point) -> Bool {
   wait(50ms)
+  color_on(tab, ".marks", tile_middle(yard, near)).a > 0
+}
+
+pub fn tile_middle(yard: Courtyard, near: Point) -> Point {
   slab = yard.slabs.min_by(it => distance(it.tile.center, near)) else panic("there are no tiles")
-  color_on(tab, ".marks", slab.tile.center).a > 0
+  slab.tile.center
 }
 
 pub fn chalk_count(tab: BrowserTab) -> Int {
@@ -56,4 +60,15 @@ pub fn chalk_count(tab: BrowserTab) -> Int {
 pub fn crest_of(yard: Courtyard, branch: Size) -> List<Point> {
   nodes = yard.branches[branch].nodes
   List.filled_by(12, i => nodes[1 + i * (nodes.size - 2) / 11].at)
+}
+
+// The lamp is put in a corner first, so that no stroke starts on it.
+pub fn trace_and_lift(paths: [List<Point>]) -> BrowserTab {
+  tab = open_floor()
+  drag_along(tab, [point(38, 3)])
+  tab.click("Chalk")
+  for path in paths { drag_along(tab, path) }
+
+  tab.click("Lift the tiles")
+  tab
 }

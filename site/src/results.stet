@@ -1,4 +1,6 @@
 // What stands beside the floor once the tiles have been lifted.
+import widgets/tabs
+import ./game { Aspect }
 import ./report { Report, in_millimeters }
 
 pub view Results(report: Report) {
@@ -29,8 +31,25 @@ pub view Results(report: Report) {
     </div>
     <div><dt>"Correctly left alone"</dt><dd>{@tally.left_alone.with_commas()}</dd></div>
   </dl>
-  <p class="small-print">
-    "The score is the tiles that you found, as a share of those found, missed or falsely marked. "
-    "A root too deep to move a tile never counts against you."
-  </p>
+  <Aspects/>
+}
+
+table legend(aspect: Aspect) -> Str {
+  :roots   => "Pale branches are those where you chalked at least half of the raised tiles, and a ring marks the crest of the shallowest. A root too deep to move a tile never counts against you."
+  :tracing => "Drag the lamp to see the signs that you missed. The score is the tiles that you found, as a share of those found, missed or falsely marked."
+}
+
+view Aspects() {
+  <div class="aspects">
+    <tabs.Tabs
+      id="aspect"
+      aria-label="What the floor shows"
+      items={Aspect.all}
+      selected={game.aspect}
+      on.select={game.look_at(value)}
+    >
+      view label(aspect) { {aspect.label} }
+    </tabs.Tabs>
+    <tabs.Panel id="aspect"><p class="small-print">{legend(game.aspect)}</p></tabs.Panel>
+  </div>
 }

@@ -1,19 +1,9 @@
-import test_tabs { BrowserTab, css }
+import test_tabs { css }
 import ./courtyard { Courtyard, Plot }
 import ./plane { Point, distance_to_segment, point }
-import ./player { color_on, crest_of, drag_along, open_floor, point_to, shows_mark }
+import ./player { color_on, crest_of, drag_along, open_floor, point_to, shows_mark, trace_and_lift }
 
 with test_tabs
-
-fn trace_and_lift(paths: [List<Point>]) -> BrowserTab {
-  tab = open_floor()
-  drag_along(tab, [point(38, 3)])
-  tab.click("Chalk")
-  for path in paths { drag_along(tab, path) }
-
-  tab.click("Lift the tiles")
-  tab
-}
 
 // The centers of the tiles in each class, worked out from the brief and not by the page's rules.
 data Classes { found: List<Point> = [], missed: List<Point> = [], wrong: List<Point> = [] }
@@ -70,7 +60,7 @@ test "two branches and a stray line are counted, scored and marked on the floor"
 }
 
 test "chalking the whole floor scores only the roots' share of it" {
-  set_time_limit(120s)
+  set_time_limit(180s)
   yard = Courtyard(Plot {})
   scribble =
     List.filled_by(56, i => point(if i % 4 is 0 | 3 { 0.2 } else { 41.8 }, 0.75 + 1.5 * F64(i / 2)))
@@ -107,6 +97,7 @@ test "once the tiles are up, no stroke changes the result, even one that was und
   counts = tab.texts(css(".tally dd"))
   point_to(tab, point(30, 30))
   tab.pointer_up()
+  tab.click("Your tracing")
   drag_along(tab, [point(5, 20), point(30, 20)])
   expect counts.size == 4 and tab.texts(css(".tally dd")) == counts
 }

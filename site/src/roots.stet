@@ -20,6 +20,9 @@ pub data Branch { nodes: List<Node> }
 const stride = 0.3
 const shortest_branch = 8.0
 
+// A shorter branch that dived might have nothing left to show.
+const shortest_to_dive = 12.0
+
 // Branches keep this far apart, so that their bulges can be told from each other.
 const elbow_room = 3.6
 
@@ -33,9 +36,10 @@ pub fn grow(tree: Tree, edit rng: Rng) -> List<Branch> {
     push = if age > 1.0 { 180.0 } else { tree.boldest * (tree.faintest / tree.boldest).pow(age) }
     start = Node { ..fork(branches, edit rng), push }
     path = wander(start, within(edit rng, 18.0, 28.0) - 7.0 * age, branches, edit rng)
-    if F64(path.size) * stride >= shortest_branch {
-      branches.push(shape(path, rng.chance(tree.diving), edit rng))
-    }
+    length = F64(path.size) * stride
+    if length < shortest_branch { continue }
+    dives = length >= shortest_to_dive and rng.chance(tree.diving)
+    branches.push(shape(path, dives, edit rng))
   }
 
   branches
@@ -80,11 +84,12 @@ fn wander(start: Node, length: F64, others: [Branch], edit rng: Rng) -> List<Nod
   path
 }
 
-fn is_near(branches: [Branch], at: Point, gap: F64) -> Bool {
+pub fn is_near(branches: [Branch], at: Point, gap: F64) -> Bool {
   branches.any(branch => branch.nodes.any(node => distance(node.at, at) < gap))
 }
 
-// Tapers a path toward its tip, and lets it rise and sink along the way.
+// Tapers a path toward its tip, and lets it rise and sink along the way. It starts low, so that
+// its crest is clear of the fork.
 fn shape(take path: List<Node>, dives: Bool, edit rng: Rng) -> Branch {
   length = F64(path.size) * stride
   phase = within(edit rng, 0.0, 2.0 * pi)
@@ -93,8 +98,9 @@ fn shape(take path: List<Node>, dives: Bool, edit rng: Rng) -> Branch {
     gone = F64(i) * stride
     swell = 0.88 + 0.12 * (phase + 0.6 * gone).sin()
     tip = ease(length + 1.0, length - 3.0, gone)
+    neck = 0.7 + 0.3 * ease(1.0, 4.0, gone)
     dive = if dives { 0.06 + 0.94 * ease(1.2, 3.0, (gone - dive_at).abs()) } else { 1.0 }
-    path[i].push *= swell * tip * dive * (1.0 - 0.2 * gone / length)
+    path[i].push *= swell * neck * tip * dive * (1.0 - 0.2 * gone / length)
     path[i].radius *= (1.0 - 0.55 * gone / length) * (0.3 + 0.7 * tip)
   }
 

@@ -1,6 +1,7 @@
 // The floor and all that stands on it.
 import browser
 import ./courtyard { stroke_radius }
+import ./excavation { Excavation }
 import ./game
 import ./hand
 import ./lamp { Lamp }
@@ -13,6 +14,7 @@ pub view Stage() {
   <div class="stage">
     <div
       class="floor"
+      class.by-day={game.shows_roots}
       class.grabs={hand.reaches_for_lamp}
       on.pointerdown={hand.press(event)}
       on.pointermove={hand.move(event)}
@@ -29,11 +31,12 @@ pub view Stage() {
       ></canvas>
       if game.outcome is some(report) {
         <canvas class="marks" on.mount={marks.show_verdicts(element, report.verdicts)}></canvas>
+        <Excavation report={report}/>
       } else {
         <canvas class="marks" on.mount={await marks.follow_chalk(element)}></canvas>
       }
       <svg viewBox="0 0 {floor_width} {floor_width}" aria-hidden="true">
-        <Lamp/>
+        if not game.shows_roots { <Lamp/> }
         if hand.tip is some(tip) and not hand.reaches_for_lamp {
           <circle class="tip" cx={tip.x} cy={tip.y} r={stroke_radius}/>
         }

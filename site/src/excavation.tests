@@ -1,0 +1,40 @@
+import test_tabs { css, wait }
+import ./courtyard { Courtyard, Plot }
+import ./plane { distance, point }
+import ./player { color_on, crest_of, drag_along, in_pixels, lamp_place, trace_and_lift }
+
+with test_tabs
+
+test "the roots are drawn where they grew, pale if they were found and red if they were missed" {
+  yard = Courtyard(Plot {})
+  tab = trace_and_lift([crest_of(yard, 0)])
+  tab.set_frame_rate(4)
+  wait(5s)
+  found = color_on(tab, ".roots", crest_of(yard, 0)[8])
+  missed = color_on(tab, ".roots", crest_of(yard, 1)[6])
+  expect found.r > found.g > found.b and found.g > 140
+  expect missed.r > missed.g + 40 and missed.g < 130
+
+  top = yard.ground.beds.max_by(bed => bed.rise()) else panic("there are no tiles")
+  labels = ["✓ {in_millimeters(top.rise())}", "missed", "missed", "missed", "missed", "too deep"]
+  expect tab.texts(css(".excavation li")) == labels
+
+  // Only the main root was found, so the ring is on the highest tile of all.
+  highest = yard.slabs[yard.ground.beds.find(top) else 0].tile.center
+  (ring, floor) = (tab.bounding_box(css(".excavation .ring")), tab.bounding_box(css(".floor")))
+  middle = point(ring.x + ring.width / 2.0 - floor.x, ring.y + ring.height / 2.0 - floor.y)
+  expect distance(middle, in_pixels(tab, highest)) < 1.0
+}
+
+test "the tiles can be put back while they're still flying, to go over them with the lamp" {
+  tab = trace_and_lift([[point(5, 5)]])
+  tab.set_frame_rate(4)
+  wait(1s)
+  expect tab.is_visible(css(".roots")) and not tab.is_visible(css(".lamp"))
+  tab.click("Your tracing")
+  wait(4s)
+  drag_along(tab, [point(10, 30)])
+  expect not tab.is_visible(css(".roots")) and lamp_place(tab) == point(10, 30)
+  tab.click("The roots")
+  expect tab.is_visible("too deep")
+}

@@ -1,0 +1,38 @@
+// The page's title, and the choice of floor.
+import icons { Icon }
+import ./courtyard { Plot }
+import ./game
+import ./moves
+import ./roots { Tree }
+
+table relief_of(tree: Tree) -> Str {
+  :fig     => "bold"
+  :olive   => "subtle"
+  :cypress => "faint"
+}
+
+pub view Masthead() {
+  live plot = game.yard.plot
+
+  <header>
+    <h1>"Roots Beneath the Mosaic"</h1>
+    <div class="floor-name">
+      <p>"Floor {@plot.number} · {@plot.scene().title}"</p>
+      <button
+        class="ghost icon"
+        aria-label="Skip this floor"
+        data-tip="Skip this floor"
+        on.click={moves.go_to(@plot.next())}
+      >
+        <Icon name={icons.skip_forward}/>
+      </button>
+    </div>
+    <div class="segmented trees" role="group" aria-label="Tree">
+      for tree in Tree.all {
+        <button aria-pressed={@plot.tree == tree} on.click={moves.go_to(Plot { ..@plot, tree })}>
+          "{tree.label} " <small>{relief_of(tree)}</small>
+        </button>
+      }
+    </div>
+  </header>
+}
