@@ -2,6 +2,7 @@ import site
 import widgets/dialog
 import widgets/tooltips
 import ./game
+import ./keys
 import ./masthead { Masthead }
 import ./moves
 import ./results { Results }
@@ -11,7 +12,7 @@ import ./toolbox { Toolbox }
 const config = site.Config { base: "./", wasm: ["site/src/relief"] }
 
 view Page() {
-  <main class="dark">
+  <main class="dark" on.keydown={keys.press(event)}>
     <Masthead/>
     <Stage key={(game.yard.plot.tree, game.yard.plot.number)}/>
     <div class="panel">
@@ -31,6 +32,7 @@ view Page() {
         <button class="primary onward" on.click={moves.lift_tiles()}>"Lift the tiles"</button>
       }
     </div>
+    <keys.Help/>
     <tooltips.Tooltips/>
     <dialog.ConfirmDialog/>
   </main>

@@ -1,7 +1,8 @@
-// Turns what the pointer does on the floor into moves of the lamp and strokes of chalk.
+// Turns what the pointer and the keys do on the floor into moves of the lamp and strokes of chalk.
 import ./game
 import ./lamp
-import ./plane { Point, distance, floor_width, point }
+import ./plane { Point, distance, floor_width, nearest_on_floor, point }
+import ./roots
 
 pub table Tool | label: Str {
   lamp         | "Lamp"
@@ -19,11 +20,12 @@ pub var tool = Tool.lamp
 pub var tip: Point? = none
 
 var drag: Drag? = none
+var is_using_keys = false
 
-// The lamp can be picked up whichever tool is chosen.
+// The pointer can pick the lamp up whichever tool is chosen.
 pub live reaches_for_lamp = match @drag {
   some(drag) => drag.grip is :on_lamp(_)
-  none => @tool == :lamp or (@tip is some(tip) and is_on_lamp(tip))
+  none => @tool == :lamp or (not @is_using_keys and @tip is some(tip) and is_on_lamp(tip))
 }
 
 pub fn choose(chosen: Tool) {
@@ -53,6 +55,7 @@ pub fn move(event: PointerEvent) {
   if @drag is some(drag) and drag.pointer != event.id { return }
   at = place_of(event)
   @tip = at
+  @is_using_keys = false
   match @drag?.grip {
     some(:on_lamp(offset)) => lamp.move_to(at + offset)
     some(:stroking(last)) => {
@@ -68,6 +71,36 @@ pub fn release(event: PointerEvent) {
 }
 
 pub fn leave() { @tip = none }
+
+table step_of(key: Str) -> Point? {
+  "ArrowLeft"  => point(-0.5, 0)
+  "ArrowRight" => point(0.5, 0)
+  "ArrowUp"    => point(0, -0.5)
+  "ArrowDown"  => point(0, 0.5)
+  " "          => point(0, 0)
+  else         => none
+}
+
+// The chalk starts at the tree. It touches the floor with Space, or while Shift is held.
+pub fn press_key(event: KeyEvent) {
+  if game.shows_roots or event.ctrl or event.alt or event.meta { return }
+  step = step_of(event.key) else return
+  event.prevent_default()
+  if @tool == :lamp {
+    lamp.move_to(lamp.at + step)
+    return
+  }
+
+  from = @tip else roots.entry(game.yard.branches)
+  to = nearest_on_floor(from + step)
+  @tip = to
+  @is_using_keys = true
+  if event.shift or event.key == " " { game.stroke(from, to, @tool == :sponge) }
+}
+
+pub fn release_key() {
+  if @drag is none { game.end_stroke() }
+}
 
 pub fn let_go() {
   @drag = none

@@ -1,7 +1,9 @@
 // The page's title, and the choice of floor.
 import icons { Icon }
+import ./buttons { IconButton }
 import ./courtyard { Plot }
 import ./game
+import ./keys
 import ./moves
 import ./roots { Tree }
 
@@ -18,14 +20,10 @@ pub view Masthead() {
     <h1>"Roots Beneath the Mosaic"</h1>
     <div class="floor-name">
       <p>"Floor {@plot.number} · {@plot.scene().title}"</p>
-      <button
-        class="ghost icon"
-        aria-label="Skip this floor"
-        data-tip="Skip this floor"
-        on.click={moves.go_to(@plot.next())}
-      >
+      <IconButton label="Skip this floor" on.click={moves.go_to(@plot.next())}>
         <Icon name={icons.skip_forward}/>
-      </button>
+      </IconButton>
+      <IconButton label="How to play" on.click={keys.show_help()}><Icon name={icons.info}/></IconButton>
     </div>
     <div class="segmented trees" role="group" aria-label="Tree">
       for tree in Tree.all {

@@ -13,7 +13,11 @@ import ./roots
 pub view Stage() {
   <div class="stage">
     <div
+      id="floor"
       class="floor"
+      role="application"
+      aria-label="The floor. The arrow keys move what you hold, and Space or Shift uses it."
+      tabindex="0"
       class.by-day={game.shows_roots}
       class.grabs={hand.reaches_for_lamp}
       on.pointerdown={hand.press(event)}
@@ -21,6 +25,8 @@ pub view Stage() {
       on.pointerup={hand.release(event)}
       on.pointercancel={hand.release(event)}
       on.pointerleave={hand.leave()}
+      on.keydown={hand.press_key(event)}
+      on.keyup={hand.release_key()}
     >
       <svg viewBox="0 0 {floor_width} {floor_width}" aria-hidden="true"><Trunk/></svg>
       <canvas

@@ -1,5 +1,6 @@
 // What stands beside the floor while the player is tracing.
 import icons { Icon }
+import ./buttons { IconButton }
 import ./game
 import ./hand { Tool }
 import ./lamp
@@ -36,22 +37,12 @@ pub view Toolbox() {
 view ChalkCount() {
   <div class="chalk-count">
     <p role="status">"{game.chalk.size.with_noun("tile", "tiles")} chalked"</p>
-    <button
-      class="ghost icon"
-      aria-label="Undo"
-      disabled={not game.can_undo}
-      on.click={game.undo_stroke()}
-    >
+    <IconButton label="Undo" disabled={not game.can_undo} on.click={game.undo_stroke()}>
       <Icon name={icons.undo_2}/>
-    </button>
-    <button
-      class="ghost icon"
-      aria-label="Redo"
-      disabled={not game.can_redo}
-      on.click={game.redo_stroke()}
-    >
+    </IconButton>
+    <IconButton label="Redo" disabled={not game.can_redo} on.click={game.redo_stroke()}>
       <Icon name={icons.redo_2}/>
-    </button>
+    </IconButton>
     <button class="ghost" disabled={game.chalk.is_empty()} on.click={game.wash()}>
       "Wash off"
     </button>

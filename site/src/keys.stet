@@ -1,0 +1,62 @@
+// The page's shortcuts, and the help that lists them.
+import widgets/dialog
+import widgets/shortcuts { Command }
+import ./game
+import ./hand { Tool }
+
+type Order = pick(Tool) | undo | redo | help
+
+const commands: List<Command<Order>> = [
+  Command { id: Order.pick(:lamp), label: "Take the lamp", keys: "l" },
+  Command { id: Order.pick(:chalk), label: "Take the chalk", keys: "c" },
+  Command { id: Order.pick(:sponge), label: "Take the sponge", keys: "s" },
+  Command { id: Order.undo, label: "Undo", keys: "mod+z" },
+  Command { id: Order.redo, label: "Redo", keys: "mod+shift+z" },
+  Command { id: Order.help, label: "Show this help", keys: "?" },
+]
+
+var listener = shortcuts.Listener()
+var shows_help = false
+
+// The tools are put away once the tiles are up.
+live in_force = commands.filter(command => not game.is_lifted or command.id == :help)
+
+pub fn press(event: KeyEvent) {
+  order = @listener.press(event, @in_force) else return
+  match order {
+    :pick(tool) => {
+      hand.choose(tool)
+      Window.focus("floor")
+    }
+    :undo => game.undo_stroke()
+    :redo => game.redo_stroke()
+    :help => show_help()
+  }
+}
+
+pub fn show_help() { @shows_help = true }
+
+pub view Help() {
+  if @shows_help {
+    <dialog.Dialog aria-label="How to play" on.close={@shows_help = false}>
+      <div class="stack">
+        <h2 tabindex="-1" autofocus>"How to play"</h2>
+        <p>
+          "Start at the tree, and follow its root outward. Circle each stretch with the lamp, "
+          "since a root that points straight at the flame hardly shows. Watch for forks."
+        </p>
+        <p>
+          "A root has to push a tile up by 0.3 mm to move it at all, and only a tile that has "
+          "moved can be missed. Chalk over a deeper root still counts as found. Chalk on bare "
+          "floor lowers your score."
+        </p>
+        <p>
+          "On the floor, the arrow keys move whatever you're holding. Space chalks or wipes one "
+          "spot, and Shift with an arrow draws a line."
+        </p>
+        <shortcuts.Sheet commands={@in_force}/>
+        <button on.click={@shows_help = false}>"Close"</button>
+      </div>
+    </dialog.Dialog>
+  }
+}

@@ -1,0 +1,56 @@
+import test_tabs { css, role }
+import ./courtyard { Courtyard, Plot }
+import ./plane { point }
+import ./player { chalk_count, lamp_place, open_floor, point_to, shows_mark, trace_and_lift }
+import ./roots
+
+with test_tabs
+
+test "the keys alone move the lamp, chalk from the tree, wipe and undo" {
+  yard = Courtyard(Plot {})
+  tab = open_floor()
+  start = lamp_place(tab)
+  for key in ["l", "right", "right", "up", "up"] { tab.press(key) }
+
+  expect lamp_place(tab) == start + point(1, -1)
+
+  tree = roots.entry(yard.branches)
+  tab.press("c")
+  for _ in 0..8 { tab.press("right") }
+
+  expect chalk_count(tab) == 0
+  for _ in 0..6 { tab.press("shift+right") }
+
+  expect shows_mark(tab, yard, tree + point(7, 0)) and not shows_mark(tab, yard, tree)
+  tab.press("s")
+  tab.press("space")
+  expect not shows_mark(tab, yard, tree + point(7, 0))
+  tab.press("ctrl+z")
+  expect shows_mark(tab, yard, tree + point(7, 0))
+}
+
+test "changing the tool in the middle of a stroke ends it" {
+  tab = open_floor()
+  tab.press("c")
+  point_to(tab, point(5, 5))
+  tab.pointer_down()
+  point_to(tab, point(15, 5))
+  chalked = chalk_count(tab)
+  tab.press("s")
+  point_to(tab, point(5, 5))
+  tab.pointer_up()
+  expect chalked > 0 and chalk_count(tab) == chalked
+}
+
+test "once the tiles are up, the chalk's key does nothing, and help still opens" {
+  tab = trace_and_lift([[point(5, 5)]])
+  tab.click("Your tracing")
+  tab.press("c")
+  for _ in 0..2 { tab.press_in(css(".floor"), "left") }
+
+  expect lamp_place(tab) == point(37, 3)
+  tab.press("?")
+  expect tab.is_visible(role(:dialog, "How to play"))
+  tab.press("escape")
+  expect not tab.is_visible(role(:dialog, "How to play"))
+}
