@@ -22,7 +22,7 @@ view Page() {
           class="primary onward"
           on.click={
             // This takes the place of "Lift the tiles", so a double click there mustn't press it.
-            if event.click_count < 2 { moves.go_to(game.yard.plot.next()) }
+            if event.click_count < 2 { moves.go_on() }
           }
         >
           "Next floor"

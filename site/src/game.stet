@@ -3,6 +3,7 @@ import extra/undo { History }
 import ./courtyard { Courtyard, Plot }
 import ./plane { Point }
 import ./report { Report }
+import ./saving
 import ./scoring { Chalk }
 
 // The two ways to look at a floor that has been judged.
@@ -11,11 +12,11 @@ pub table Aspect | label: Str {
   tracing        | "Your tracing"
 }
 
-pub var yard = Courtyard(Plot {})
-pub var chalk: Chalk = Set()
+pub var yard = Courtyard(saving.opening_plot())
+pub var chalk = saving.chalk_on(@yard)
 
 // This is none until the tiles are lifted.
-pub var outcome: Report? = none
+pub var outcome = saving.outcome_of(@yard)
 pub var aspect = Aspect.roots
 
 pub live is_lifted = @outcome is not none
@@ -39,35 +40,44 @@ pub fn stroke(from: Point, to: Point, is_wiping: Bool) {
 
 pub fn end_stroke() {
   before = @before_stroke.take() else return
-  if before != @chalk { @history.record(before) }
+  if before == @chalk { return }
+  @history.record(before)
+  save()
 }
 
 pub fn wash() {
   end_stroke()
   @history.change(edit @chalk, it => it.clear())
+  save()
 }
 
 pub fn undo_stroke() {
   end_stroke()
   @history.undo(edit @chalk)
+  save()
 }
 
 pub fn redo_stroke() {
   end_stroke()
   @history.redo(edit @chalk)
+  save()
 }
 
 pub fn start(plot: Plot) {
   @yard = Courtyard(plot)
-  @chalk.clear()
+  @chalk = saving.chalk_on(@yard)
+  @outcome = saving.outcome_of(@yard)
+  @aspect = :roots
   @history.clear()
   @before_stroke = none
-  @outcome = none
+  saving.note_visit(plot)
 }
 
 pub fn lift() {
   @outcome = Report(@yard, @chalk)
-  @aspect = :roots
+  save()
 }
 
 pub fn look_at(chosen: Aspect) { @aspect = chosen }
+
+fn save() { saving.save(@yard.plot, @chalk, @outcome) }

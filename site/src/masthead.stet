@@ -20,10 +20,12 @@ pub view Masthead() {
     <h1>"Roots Beneath the Mosaic"</h1>
     <div class="floor-name">
       <p>"Floor {@plot.number} · {@plot.scene().title}"</p>
-      <IconButton label="Skip this floor" on.click={moves.go_to(@plot.next())}>
+      <IconButton label="Skip this floor" on.click={moves.go_on()}>
         <Icon name={icons.skip_forward}/>
       </IconButton>
-      <IconButton label="How to play" on.click={keys.show_help()}><Icon name={icons.info}/></IconButton>
+      <IconButton label="How to play" on.click={keys.show_help()}>
+        <Icon name={icons.info}/>
+      </IconButton>
     </div>
     <div class="segmented trees" role="group" aria-label="Tree">
       for tree in Tree.all {

@@ -1,9 +1,10 @@
-// The steps that take the game from one stage to the next, and the questions that guard them.
+// The steps that take the game from one stage to the next.
 import widgets/dialog
 import ./courtyard { Plot }
 import ./game
 import ./hand
 import ./lamp
+import ./saving
 
 pub action lift_tiles() {
   skip if running
@@ -24,23 +25,11 @@ pub action lift_tiles() {
   game.lift()
 }
 
-pub action go_to(plot: Plot) {
-  skip if running
-
+pub fn go_to(plot: Plot) {
   if plot == game.yard.plot { return }
-  if not game.is_lifted and not game.chalk.is_empty() {
-    detail = "Your chalk will be washed off without being judged."
-    if not await dialog.confirm(
-      "Leave this floor?",
-      detail: detail,
-      accept: "Leave",
-      decline: "Stay",
-    ) {
-      return
-    }
-  }
-
   hand.choose(:lamp)
   game.start(plot)
   lamp.reset()
 }
+
+pub fn go_on() { go_to(saving.book.next_after(game.yard.plot)) }

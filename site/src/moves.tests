@@ -18,20 +18,17 @@ test "the next floor has a new picture, no chalk and nothing to undo" {
   expect not shows_mark(tab, yard, point(10, 5))
 }
 
-test "changing the tree asks before it washes chalk away" {
+test "another tree has other roots, and the first one's chalk waits for the player" {
   tab = open_floor()
   tab.click("Chalk")
   drag_along(tab, [point(5, 5), point(15, 5)])
   chalked = chalk_count(tab)
-  tab.click("Fig bold")
   tab.click("Olive subtle")
-  tab.click("Stay")
-  expect chalk_count(tab) == chalked and tab.attribute("Fig bold", "aria-pressed") == "true"
-  tab.click("Olive subtle")
-  tab.click("Leave")
   tab.click("Lift the tiles")
   tab.click("Lift them")
   expect tab.is_visible("0 of 7")
+  tab.click("Fig bold")
+  expect chalk_count(tab) == chalked
 }
 
 test "a double click on Lift doesn't skip past the result" {

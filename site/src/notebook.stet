@@ -1,0 +1,45 @@
+// What the browser keeps: the chalk on each floor, and how the lifted ones turned out.
+import json { Json }
+import ./courtyard { Plot }
+import ./scoring { Score }
+
+// `shallowest` is in micrometers.
+pub data Summary { score: Score, branches_found: Size, branches_showing: Size, shallowest: Size? }
+pub Summary is Json
+
+// `summary` is none until the floor's tiles are lifted.
+pub data Entry { plot: Plot, chalked: List<Int>, summary: Summary? = none }
+pub Entry is Json
+
+pub type Notebook { pub latest: Plot = Plot {}, pub readonly entries: List<Entry> = [] }
+pub Notebook is Json
+
+pub fn Notebook.new() -> Notebook { Notebook {} }
+
+pub fn Notebook.entry(self, plot: Plot) -> Entry? { @entries.first_where(it => it.plot == plot) }
+
+pub fn Notebook.is_lifted(self, plot: Plot) -> Bool {
+  @entries.any(it => it.plot == plot and it.summary is not none)
+}
+
+// A floor's first result stands, since after that the player has seen its roots.
+pub fn Notebook.write(edit self, entry: Entry) {
+  claim every earlier in old @entries {
+    if earlier.plot != entry.plot or earlier.summary is not none { @entries.has(earlier) }
+  }
+
+  claim old @is_lifted(entry.plot) or @entries.has(entry)
+
+  @latest = entry.plot
+  if @is_lifted(entry.plot) { return }
+  @entries.retain(it => it.plot != entry.plot)
+  @entries.push(entry)
+}
+
+// The next floor under the same tree whose tiles are still down.
+pub fn Notebook.next_after(self, plot: Plot) -> Plot {
+  var next = plot.next()
+  while next != plot and @is_lifted(next) { next = next.next() }
+
+  next
+}

@@ -1,0 +1,22 @@
+fn lifted(number: courtyard.FloorNumber, score: Score) -> Entry {
+  summary = Summary { score, branches_found: 1, branches_showing: 5, shallowest: 900 }
+  Entry { plot: Plot { number }, chalked: [1], summary }
+}
+
+test "new chalk replaces old, but nothing replaces a result" {
+  var book = Notebook()
+  book.write(Entry { plot: Plot {}, chalked: [4] })
+  book.write(Entry { plot: Plot {}, chalked: [4, 5] })
+  expect book.entry(Plot {}) == Entry { plot: Plot {}, chalked: [4, 5] }
+  book.write(lifted(1, 40))
+  book.write(lifted(1, 99))
+  expect book.entries == [lifted(1, 40)]
+}
+
+test "the next floor passes over those of the same tree that have been lifted" {
+  var book = Notebook()
+  book.write(lifted(2, 40))
+  book.write(lifted(3, 40))
+  expect book.next_after(Plot {}).number == 4
+  expect book.next_after(Plot { tree: :olive }).number == 2
+}
