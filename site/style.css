@@ -113,7 +113,9 @@ h1 {
 
 .signs strong { color: var(--cream); }
 
-.onward { height: 3rem; margin-top: auto; font-size: 1.05rem; }
+.onward { display: flex; gap: 0.5rem; margin-top: auto; }
+.onward button { flex: 1; height: 3rem; font-size: 1rem; }
+.toasts { --toasts-inset: 1rem 1rem auto auto; }
 
 /* The results. */
 
@@ -263,4 +265,8 @@ h1 {
   .stage { position: static; justify-self: center; max-width: 100%; height: auto; aspect-ratio: 1; }
   .panel { padding: 0 1rem 1.5rem; }
   .caption { font-size: 1.6px; }
+  .tools { order: -1; }
+  .tools button { flex-direction: row; height: 3rem; }
+  .lede { font-size: 1.05rem; }
+  .signs { order: 1; }
 }

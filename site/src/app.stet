@@ -1,10 +1,10 @@
 import site
 import widgets/dialog
+import widgets/toasts
 import widgets/tooltips
 import ./game
 import ./keys
 import ./masthead { Masthead }
-import ./moves
 import ./results { Results }
 import ./stage { Stage }
 import ./toolbox { Toolbox }
@@ -18,21 +18,12 @@ view Page() {
     <div class="panel">
       if game.outcome is some(report) {
         <Results report={report}/>
-        <button
-          class="primary onward"
-          on.click={
-            // This takes the place of "Lift the tiles", so a double click there mustn't press it.
-            if event.click_count < 2 { moves.go_on() }
-          }
-        >
-          "Next floor"
-        </button>
       } else {
         <Toolbox/>
-        <button class="primary onward" on.click={moves.lift_tiles()}>"Lift the tiles"</button>
       }
     </div>
     <keys.Help/>
+    <toasts.ToastList/>
     <tooltips.Tooltips/>
     <dialog.ConfirmDialog/>
   </main>

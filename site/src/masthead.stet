@@ -3,6 +3,7 @@ import icons { Icon }
 import ./buttons { IconButton }
 import ./courtyard { Plot }
 import ./game
+import ./journal { Journal }
 import ./keys
 import ./moves
 import ./roots { Tree }
@@ -14,6 +15,7 @@ table relief_of(tree: Tree) -> Str {
 }
 
 pub view Masthead() {
+  var shows_journal = false
   live plot = game.yard.plot
 
   <header>
@@ -23,6 +25,7 @@ pub view Masthead() {
       <IconButton label="Skip this floor" on.click={moves.go_on()}>
         <Icon name={icons.skip_forward}/>
       </IconButton>
+      <IconButton label="Notebook" on.click={@shows_journal = true}><Icon name={icons.book_open}/></IconButton>
       <IconButton label="How to play" on.click={keys.show_help()}>
         <Icon name={icons.info}/>
       </IconButton>
@@ -35,4 +38,5 @@ pub view Masthead() {
       }
     </div>
   </header>
+  if @shows_journal { <Journal on.close={@shows_journal = false}/> }
 }

@@ -1,7 +1,10 @@
 // What stands beside the floor once the tiles have been lifted.
 import widgets/tabs
+import ./buttons { OnwardButton }
 import ./game { Aspect }
+import ./moves
 import ./report { Report, in_millimeters }
+import ./sharing
 
 pub view Results(report: Report) {
   live tally = report.tally
@@ -32,6 +35,10 @@ pub view Results(report: Report) {
     <div><dt>"Correctly left alone"</dt><dd>{@tally.left_alone.with_commas()}</dd></div>
   </dl>
   <Aspects/>
+  <div class="onward">
+    <button on.click={sharing.copy_challenge(game.yard.plot, report)}>"Challenge a friend"</button>
+    <OnwardButton on.press={moves.go_on()}>"Next floor"</OnwardButton>
+  </div>
 }
 
 table legend(aspect: Aspect) -> Str {

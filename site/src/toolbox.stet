@@ -1,9 +1,10 @@
 // What stands beside the floor while the player is tracing.
 import icons { Icon }
-import ./buttons { IconButton }
+import ./buttons { IconButton, OnwardButton }
 import ./game
 import ./hand { Tool }
 import ./lamp
+import ./moves
 
 table advice(tool: Tool) -> Str {
   :lamp   => "Drag the lamp around. A root shows best when the light falls across it, from a few tiles away."
@@ -32,6 +33,9 @@ pub view Toolbox() {
   <lamp.HeightSlider/>
   <ChalkCount/>
   <Signs/>
+  <div class="onward">
+    <OnwardButton on.press={moves.lift_tiles()}>"Lift the tiles"</OnwardButton>
+  </div>
 }
 
 view ChalkCount() {

@@ -1,0 +1,65 @@
+// The notebook as a table, from which any floor can be opened again.
+import fields
+import extra/data_table
+import widgets/dialog
+import ./courtyard { Plot }
+import ./moves
+import ./notebook { Entry }
+import ./report { in_millimeters }
+import ./saving
+
+pub data Row { plot: Plot, floor: Text, score: Int?, branches: Text, shallowest: Int? }
+pub Row is fields.Fields
+
+fn row_for(entry: Entry) -> Row {
+  Row {
+    plot: entry.plot,
+    floor: "{entry.plot.tree.label} {entry.plot.number}",
+    score: entry.summary?.score,
+    branches: entry.summary.map(it => "{it.branches_found} of {it.branches_showing}") else "",
+    shallowest: entry.summary?.shallowest,
+  }
+}
+
+// A floor whose chalk has all been washed off isn't worth a row.
+live rows = saving.book.entries
+  .filter(entry => entry.summary is not none or not entry.chalked.is_empty())
+  .map(row_for)
+  .reversed()
+
+pub view Journal(on.close) {
+  live columns = [
+    data_table.column("floor", "Floor"),
+    data_table.column("score", "Score"),
+    data_table.column("branches", "Branches", sortable: false, numeric: true),
+    data_table.column("shallowest", "Shallowest"),
+  ]
+  live table = data_table.table(@rows, row => row.floor, @columns, is_paged: false)
+
+  fn open(plot: Plot) {
+    moves.go_to(plot)
+    on.close()
+  }
+
+  <dialog.Dialog aria-label="Notebook" on.close={on.close()}>
+    <div class="stack">
+      <h2>"Notebook"</h2>
+      <data_table.Table
+        table={@table}
+        label="Floors"
+        empty="Each floor that you chalk is noted here."
+        style.max-height="60vh"
+      >
+        view cell(row, field) {
+          match field {
+            "floor" => <button class="link" on.click={open(row.plot)}>{row.floor}</button>
+            "score" => if row.score is some(score) { "{score}" } else { "Not lifted" }
+            "shallowest" => if row.shallowest is some(bulge) { {in_millimeters(bulge)} }
+            else => "{row.branches}"
+          }
+        }
+      </data_table.Table>
+      <button on.click={on.close()}>"Close"</button>
+    </div>
+  </dialog.Dialog>
+}
