@@ -51,7 +51,7 @@ h1 {
 .floor-name p { flex: 1; color: var(--dim); }
 .trees { display: flex; width: 100%; }
 .trees button { flex: 1; padding-inline: 0.4rem; }
-.trees small { font-style: italic; color: var(--dim); }
+.trees small { font-size: inherit; font-style: italic; color: var(--dim); }
 
 .panel {
   grid-area: panel;
@@ -116,6 +116,8 @@ h1 {
 .onward { display: flex; gap: 0.5rem; margin-top: auto; }
 .onward button { flex: 1; height: 3rem; font-size: 1rem; }
 .toasts { --toasts-inset: 1rem 1rem auto auto; }
+
+.notebook { width: 38rem; }
 
 /* The results. */
 
@@ -250,6 +252,13 @@ h1 {
   25% { transform: scale(1.06) rotate(4deg); }
   45% { transform: scale(0.95) rotate(-3deg); }
   70% { transform: scale(1.03) rotate(-6deg); }
+}
+
+/* In a short window, the main button comes before the hints so that it stays in view. */
+
+@media (max-height: 44rem) {
+  .panel { gap: 0.6rem; padding-bottom: 0.5rem; }
+  .signs { order: 1; padding-top: 0.3rem; border: 0; }
 }
 
 /* On a phone or an upright tablet, the words go above and below the floor. */

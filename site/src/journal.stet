@@ -41,7 +41,7 @@ pub view Journal(on.close) {
     on.close()
   }
 
-  <dialog.Dialog aria-label="Notebook" on.close={on.close()}>
+  <dialog.Dialog class="notebook" aria-label="Notebook" on.close={on.close()}>
     <div class="stack">
       <h2>"Notebook"</h2>
       <data_table.Table

@@ -20,6 +20,8 @@ test "the notebook lists each floor's figures, newest first, and opens one again
   drag_along(tab, [point(1, 1)])
   tab.click("Notebook")
   expect tab.texts(css("tbody tr")) == ["Fig 2 Not lifted", "Fig 1 {score} 1 of 5 {bulge}"]
+  (table, frame) = (tab.bounding_box(css("table")), tab.bounding_box(css("dialog")))
+  expect table.width < frame.width
   tab.click("Fig 1")
   expect tab.texts(css(".score strong")) == [score] and tab.count(css("dialog")) == 0
 }

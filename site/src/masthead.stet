@@ -25,7 +25,9 @@ pub view Masthead() {
       <IconButton label="Skip this floor" on.click={moves.go_on()}>
         <Icon name={icons.skip_forward}/>
       </IconButton>
-      <IconButton label="Notebook" on.click={@shows_journal = true}><Icon name={icons.book_open}/></IconButton>
+      <IconButton label="Notebook" on.click={@shows_journal = true}>
+        <Icon name={icons.book_open}/>
+      </IconButton>
       <IconButton label="How to play" on.click={keys.show_help()}>
         <Icon name={icons.info}/>
       </IconButton>

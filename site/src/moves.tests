@@ -35,6 +35,7 @@ test "a double click on Lift doesn't skip past the result" {
   tab = open_floor()
   tab.click("Chalk")
   drag_along(tab, [point(5, 5)])
+  tab.point_at("Lift the tiles", 300.0, 20.0)
   tab.double_click("Lift the tiles")
   wait(50ms)
   expect tab.is_visible("Floor 1 · The Dolphin") and tab.is_visible("Next floor")

@@ -1,5 +1,5 @@
 // Models the tiles and their grout on a surface.
-import shading { Rgb, mix, noise, rgb, saturate, smoothstep, srgb }
+import shading { Rgb, mix, noise, rgb, smoothstep, srgb }
 import ./earth
 import ./plane { Point }
 import ./slabs { Slab }

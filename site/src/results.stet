@@ -36,7 +36,9 @@ pub view Results(report: Report) {
   </dl>
   <Aspects/>
   <div class="onward">
-    <button on.click={sharing.copy_challenge(game.yard.plot, report)}>"Challenge a friend"</button>
+    <OnwardButton is_primary={false} on.press={sharing.copy_challenge(game.yard.plot, report)}>
+      "Challenge a friend"
+    </OnwardButton>
     <OnwardButton on.press={moves.go_on()}>"Next floor"</OnwardButton>
   </div>
 }

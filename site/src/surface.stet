@@ -1,5 +1,5 @@
 // The floor as a square grid of pixels, each with a height and a color, before any light falls.
-import shading { Rgb, black }
+import shading { Rgb }
 import ./plane { Point, floor_width, point }
 
 pub type Side = Int where 8 <= it <= 2048

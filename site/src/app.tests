@@ -1,0 +1,20 @@
+import test_tabs { css }
+import ./player { open_floor }
+
+with test_tabs
+
+test "the floor and the main button fit a phone and a short laptop screen" {
+  (width, height) = each((390, 900), (1280, 620))
+  tab = open_floor()
+  tab.resize(width, height)
+  (floor, button) = (tab.bounding_box(css(".floor")), tab.bounding_box("Lift the tiles"))
+  expect not tab.overflows_horizontally(css("html")) and floor.width.is_near(floor.height, 1.0)
+  expect button.y + button.height <= F64(height) and not button.overlaps(floor)
+}
+
+test "clicking about at random breaks nothing" {
+  set_time_limit(180s)
+  tab = open_floor()
+  tab.set_frame_rate(4)
+  tab.run_random_steps(40)
+}
