@@ -1,6 +1,5 @@
 // What stands beside the floor once the tiles have been lifted.
 import widgets/tabs
-import ./buttons { OnwardButton }
 import ./game { Aspect }
 import ./moves
 import ./report { Report, in_millimeters }
@@ -36,10 +35,8 @@ pub view Results(report: Report) {
   </dl>
   <Aspects/>
   <div class="onward">
-    <OnwardButton is_primary={false} on.press={sharing.copy_challenge(game.yard.plot, report)}>
-      "Challenge a friend"
-    </OnwardButton>
-    <OnwardButton on.press={moves.go_on()}>"Next floor"</OnwardButton>
+    <button on.click={sharing.copy_challenge(game.yard.plot, report)}>"Challenge a friend"</button>
+    <button class="primary" on.click={moves.go_on()}>"Next floor"</button>
   </div>
 }
 

@@ -1,6 +1,6 @@
 // What stands beside the floor while the player is tracing.
 import icons { Icon }
-import ./buttons { IconButton, OnwardButton }
+import ./buttons { IconButton }
 import ./game
 import ./hand { Tool }
 import ./lamp
@@ -34,7 +34,7 @@ pub view Toolbox() {
   <ChalkCount/>
   <Signs/>
   <div class="onward">
-    <OnwardButton on.press={moves.lift_tiles()}>"Lift the tiles"</OnwardButton>
+    <button class="primary" on.click={moves.lift_tiles()}>"Lift the tiles"</button>
   </div>
 }
 
