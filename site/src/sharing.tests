@@ -1,6 +1,6 @@
-import test_tabs { css }
+import test_tabs { css, open_tab, wait }
 import ./courtyard { Courtyard }
-import ./player { crest_of, trace_and_lift }
+import ./player { crest_of, open_floor, trace_and_lift }
 
 test "a challenge has the player's figures, and a link to the same floor" with test_tabs {
   tab = trace_and_lift([crest_of(Courtyard(Plot {}), 0)])
@@ -9,4 +9,18 @@ test "a challenge has the player's figures, and a link to the same floor" with t
   copied = tab.copied() else ""
   expect copied.starts_with("I found 1 of 5 branches beneath The Dolphin, and scored {score}.")
   expect copied.contains(" http") and copied.ends_with("/?tree=fig&floor=1")
+}
+
+test "a challenge's link opens that floor in a friend's browser, with its tiles down"
+    with test_tabs {
+  tab = open_floor("/?tree=olive&floor=11")
+  for button in ["Skip this floor", "Lift the tiles", "Lift them", "Challenge a friend"] {
+    tab.click(button)
+    wait(1s)
+  }
+
+  query = (tab.copied() else "").cut_last('?').1 else panic("no link was copied")
+  friend = open_tab("/?{query}", browser: "friend")
+  expect friend.is_visible("Floor 12 · The Whirlpool") and friend.is_visible("Lift the tiles")
+  expect friend.attribute("Olive subtle", "aria-pressed") == "true"
 }

@@ -1,0 +1,44 @@
+// Makes all 29,997 floors, to check that each can be made and is still as it was first published.
+// site/src/pinned.tests does that for a sample, and says why it matters. Run this after any change
+// to how floors are made, or to the toolchain. It takes about four minutes on four cores.
+//
+//     stet build slow/every_floor.stet && tmp/every_floor
+import crc { crc32 }
+import parallel
+import /site/src/courtyard { Courtyard, FloorNumber, Plot }
+import /site/src/roots { Tree }
+
+table published(tree: Tree) -> u32 {
+  :fig     => 305270967
+  :olive   => 3898899407
+  :cypress => 3211197743
+}
+
+fn floor_checksum(plot: Plot) -> u32 {
+  beds = Courtyard(plot).ground.beds
+  lines = beds.map(bed => if bed is :root(branch, push) { "{branch} {push}" } else { "bare" })
+  crc32(0, lines.join("\n"))
+}
+
+fn tree_checksum(tree: Tree) -> u32 {
+  floors = parallel.filled_by(9999, i => {
+    floor_checksum(Plot { tree, number: FloorNumber.of(i + 1) else panic("there's no such floor") })
+  })
+
+  crc32(0, floors.map(it => "{it}").join("\n"))
+}
+
+fn main() -> u8 {
+  var status: u8 = 0
+  for tree in Tree.all {
+    checksum = tree_checksum(tree)
+    if checksum == published(tree) {
+      Console.print("{tree.label}: every floor is as it was published.")
+    } else {
+      Console.print("{tree.label}: a floor has changed, and the checksum is now {checksum}.")
+      status = 1
+    }
+  }
+
+  status
+}
