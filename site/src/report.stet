@@ -6,10 +6,35 @@ import ./scoring { Chalk, Tally, Verdict }
 pub data Report { verdicts: List<Verdict>, tally: Tally, branches: List<Finding> }
 
 pub fn Report.new(yard: Courtyard, chalk: Chalk) -> Report {
-  claim result.tally.score() == scoring.score(yard.ground.beds, chalk)
+  spec beds = yard.ground.beds
+  claim result.verdicts.size == beds.size
+  claim every tile, bed in beds {
+    result.verdicts[tile] == scoring.verdict(bed, chalk.has(tile))
+  }
+
+  // The four counts are given from the floor and the chalk, and not by way of the verdicts.
+  spec tiles = range_list(0, beds.size)
+  claim result.tally.found == tiles.count(it => chalk.has(it) and beds[it] != :bare)
+  claim result.tally.missed == tiles.count(it => not chalk.has(it) and beds[it].is_raised())
+  claim result.tally.falsely_marked == tiles.count(it => chalk.has(it) and beds[it] == :bare)
+  claim result.tally.left_alone == tiles.count(it => not chalk.has(it) and not beds[it].is_raised())
+  claim result.tally.score() == scoring.score(beds, chalk)
 
   verdicts = scoring.verdicts(yard.ground.beds, chalk)
   Report { tally: scoring.tally(verdicts), verdicts, branches: yard.findings(chalk) }
+}
+
+// The brief's rule, on the very figure that the player is shown.
+pub proof fn chalking_everything_is_worse(yard: Courtyard, everything: Chalk, accurate: Chalk) {
+  require every tile in 0..yard.ground.beds.size { everything.has(tile) }
+  require every tile, bed in yard.ground.beds {
+    if accurate.has(tile) { bed.has_root() } else { not bed.is_raised() }
+  }
+
+  claim Report(yard, everything).tally.score() < Report(yard, accurate).tally.score()
+
+  scoring.chalking_everything_scores_under_50(yard.ground, everything)
+  scoring.an_accurate_tracing_scores_100(yard.ground, accurate)
 }
 
 pub fn Report.branches_found(self) -> Size { @branches.count(it => it.outcome() == :found) }

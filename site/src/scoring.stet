@@ -33,6 +33,10 @@ pub data Tally { found: Size, missed: Size, falsely_marked: Size, left_alone: Si
 pub fn tally(judged: [Verdict]) -> Tally {
   // Every tile is counted, and none is counted twice.
   claim result.found + result.missed + result.falsely_marked + result.left_alone == judged.size
+  claim result.found == judged.count_of(:found)
+  claim result.missed == judged.count_of(:missed)
+  claim result.falsely_marked == judged.count_of(:falsely_marked)
+  claim result.left_alone == judged.count_of(:left_alone)
 
   Tally {
     found: judged.count(it => it == :found),
@@ -46,6 +50,9 @@ pub type Score = Int where 0 <= it <= 100
 
 // The found tiles as a share of those that were found, missed or falsely marked, rounded down.
 pub fn Tally.score(self) -> Score {
+  spec judged = @found + @missed + @falsely_marked
+  claim if judged > 0 { result * judged <= 100 * @found < (result + 1) * judged }
+  claim if judged == 0 { result == 0 }
   claim (result == 100) == (@found > 0 and @missed == 0 and @falsely_marked == 0)
   claim (result >= 50) == (@found > 0 and @found >= @missed + @falsely_marked)
 
@@ -81,6 +88,17 @@ pub proof fn hidden_roots_never_cost_anything(beds: [Bed], without_hidden: [Bed]
   better = tally(verdicts(beds, chalk))
   worse = tally(verdicts(without_hidden, chalk))
   a_better_tally_scores_no_less(better, worse)
+}
+
+// Nobody loses by chalking more of the roots, or by wiping chalk off the bare floor.
+pub proof fn a_truer_tracing_scores_no_less(beds: [Bed], truer: Chalk, chalk: Chalk) {
+  require every tile, bed in beds {
+    truer.has(tile) == chalk.has(tile) or truer.has(tile) == bed.has_root()
+  }
+
+  claim score(beds, truer) >= score(beds, chalk)
+
+  a_better_tally_scores_no_less(tally(verdicts(beds, truer)), tally(verdicts(beds, chalk)))
 }
 
 proof fn a_better_tally_scores_no_less(better: Tally, worse: Tally) {
