@@ -21,9 +21,21 @@ pub fn Plot.scene(self) -> Scene { Scene.all[(@number - 1) % Scene.all.size] }
 pub fn Plot.next(self) -> Plot { Plot { ..self, number: FloorNumber.of(@number + 1) else 1 } }
 
 // `slabs` and the ground's beds list the same tiles in the same order.
-pub data Courtyard { plot: Plot, branches: List<Branch>, ground: Ground, slabs: List<Slab> }
+pub type Courtyard {
+  pub readonly plot: Plot,
+  pub readonly branches: List<Branch>,
+  pub readonly ground: Ground,
+  pub readonly slabs: List<Slab>,
+}
+  // Every tile that's drawn is judged, and every root under one is a branch that's reported on.
+  claim @slabs.size == @ground.beds.size
+  claim every bed in @ground.beds {
+    if bed is :root(branch, _) { branch < @branches.size }
+  }
 
 pub fn Courtyard.new(plot: Plot) -> Courtyard {
+  claim result.plot == plot
+
   tiles = mosaic.tiles(plot.scene())
   var rng = random.stream(plot.number, Int(plot.tree))
   for _ in 0..100 {

@@ -26,6 +26,8 @@ fn hardest_push(branches: [Branch], at: Point) -> (Size, F64)? {
 }
 
 pub fn bed_at(branches: [Branch], at: Point) -> Bed {
+  claim if result is :root(branch, _) { branch < branches.size }
+
   (branch, push) = hardest_push(branches, at) else return :bare
   :root(branch, push.to_int_clamped(0, 1_000_000))
 }

@@ -20,6 +20,9 @@ pub fn Report.new(yard: Courtyard, chalk: Chalk) -> Report {
   claim result.tally.left_alone == tiles.count(it => not chalk.has(it) and not beds[it].is_raised())
   claim result.tally.score() == scoring.score(beds, chalk)
 
+  claim result.branches.size == yard.branches.size
+  claim every branch, it in result.branches { it == findings.finding(beds, chalk, branch) }
+
   verdicts = scoring.verdicts(yard.ground.beds, chalk)
   Report { tally: scoring.tally(verdicts), verdicts, branches: yard.findings(chalk) }
 }
@@ -37,9 +40,44 @@ pub proof fn chalking_everything_is_worse(yard: Courtyard, everything: Chalk, ac
   scoring.an_accurate_tracing_scores_100(yard.ground, accurate)
 }
 
-pub fn Report.branches_found(self) -> Size { @branches.count(it => it.outcome() == :found) }
-pub fn Report.branches_showing(self) -> Size { @branches.count(it => it.outcome() != :too_deep) }
-pub fn Report.shallowest(self) -> Finding? { findings.shallowest(@branches) }
+// Whoever chalks every raised tile is told that they found every branch.
+pub proof fn a_full_tracing_finds_every_branch(yard: Courtyard, chalk: Chalk) {
+  require every tile, bed in yard.ground.beds { chalk.has(tile) or not bed.is_raised() }
+
+  claim Report(yard, chalk).branches_found() == Report(yard, chalk).branches_showing()
+}
+
+// No tile that can be missed belongs to a branch that's left out, or is called too deep.
+pub proof fn every_raised_tile_has_a_branch(yard: Courtyard, chalk: Chalk) {
+  claim every bed in yard.ground.beds {
+    if bed is :root(branch, _) and bed.is_raised() {
+      Report(yard, chalk).branches[branch].raised > 0
+    }
+  }
+}
+
+pub fn Report.branches_found(self) -> Size {
+  claim result == @branches.count(it => it.raised > 0 and 2 * it.chalked >= it.raised)
+
+  @branches.count(it => it.outcome() == :found)
+}
+
+pub fn Report.branches_showing(self) -> Size {
+  claim result == @branches.count(it => it.raised > 0)
+
+  @branches.count(it => it.outcome() != :too_deep)
+}
+
+pub fn Report.shallowest(self) -> Finding? {
+  claim (result is none) == (@branches_found() == 0)
+  claim if result is some(least) {
+    @branches.has(least)
+      and least.outcome() == :found
+      and every other in @branches { other.outcome() != :found or least.bulge <= other.bulge }
+  }
+
+  findings.shallowest(@branches)
+}
 
 pub fn Report.remark(self) -> Str {
   if @tally.falsely_marked > @tally.found { "More chalk than root" } else { praise(@tally.score()) }
