@@ -12,13 +12,31 @@ pub data Entry { plot: Plot, chalked: List<Int>, summary: Summary? = none }
 pub Entry is Json
 
 pub type Notebook { pub latest: Plot = Plot {}, pub readonly entries: List<Entry> = [] }
+  // A floor has one entry at most. Saved text is tested for this as it's read.
+  // allow(slow-guard): there's an entry only for a floor that someone has played by hand.
+  claim every later in 0..@entries.size {
+    every earlier in 0..later { @entries[earlier].plot != @entries[later].plot }
+  }
+
+  // No method changes or removes a result, even one that's added later.
+  claim every method {
+    every earlier in old @entries { earlier.summary is none or @entries.has(earlier) }
+  }
+
 pub Notebook is Json
 
 pub fn Notebook.new() -> Notebook { Notebook {} }
 
-pub fn Notebook.entry(self, plot: Plot) -> Entry? { @entries.first_where(it => it.plot == plot) }
+pub fn Notebook.entry(self, plot: Plot) -> Entry? {
+  claim if result is some(found) { found.plot == plot and @entries.has(found) }
+  claim every other in @entries { other.plot != plot or result == other }
+
+  @entries.first_where(it => it.plot == plot)
+}
 
 pub fn Notebook.is_lifted(self, plot: Plot) -> Bool {
+  claim result == (@entry(plot) is some(found) and found.summary is not none)
+
   @entries.any(it => it.plot == plot and it.summary is not none)
 }
 
@@ -29,6 +47,8 @@ pub fn Notebook.write(edit self, entry: Entry) {
   }
 
   claim old @is_lifted(entry.plot) or @entries.has(entry)
+  claim if old @is_lifted(entry.plot) { identical(@entries, old @entries) }
+  claim every later in @entries { later == entry or (old @entries).has(later) }
 
   @latest = entry.plot
   if @is_lifted(entry.plot) { return }
@@ -38,6 +58,9 @@ pub fn Notebook.write(edit self, entry: Entry) {
 
 // The next floor under the same tree whose tiles are still down.
 pub fn Notebook.next_after(self, plot: Plot) -> Plot {
+  claim result.tree == plot.tree
+  claim result == plot or not @is_lifted(result)
+
   var next = plot.next()
   while next != plot and @is_lifted(next) { next = next.next() }
 

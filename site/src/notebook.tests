@@ -1,3 +1,5 @@
+import json
+
 fn lifted(number: courtyard.FloorNumber, score: Score) -> Entry {
   summary = Summary { score, branches_found: 1, branches_showing: 5, shallowest: 900 }
   Entry { plot: Plot { number }, chalked: [1], summary }
@@ -19,4 +21,13 @@ test "the next floor passes over those of the same tree that have been lifted" {
   book.write(lifted(3, 40))
   expect book.next_after(Plot {}).number == 4
   expect book.next_after(Plot { tree: :olive }).number == 2
+}
+
+fn saved(entries: [Entry]) -> Text {
+  `{"entries":[` + entries.map(it => json.encode(it)).join(",") + "]}"
+}
+
+test "saved text that has two entries for one floor isn't taken for a notebook" {
+  expect json.try_decode<Notebook>(saved([lifted(1, 40), lifted(2, 99)])) is not none
+  expect json.try_decode<Notebook>(saved([lifted(1, 40), lifted(1, 99)])) is none
 }
