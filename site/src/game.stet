@@ -1,8 +1,8 @@
 // The courtyard that's being played, and the player's progress in it.
 import extra/undo { History }
 import ./courtyard { Courtyard, Plot }
+import ./notebook { Entry }
 import ./plane { Point }
-import ./report { Report }
 import ./saving
 import ./scoring { Chalk }
 
@@ -13,10 +13,11 @@ pub table Aspect | label: Str {
 }
 
 pub var yard = Courtyard(saving.opening_plot())
-pub var chalk = saving.chalk_on(@yard)
+pub var chalk = saving.book.chalk_on(@yard)
 
-// This is none until the tiles are lifted.
-pub var outcome = saving.outcome_of(@yard)
+// This is none until the tiles are lifted. It's read from the notebook, which every tab shares, so
+// that none of them can show a second result for the same floor.
+pub live outcome = saving.book.outcome_of(@yard)
 pub var aspect = Aspect.roots
 
 pub live is_lifted = @outcome is not none
@@ -65,19 +66,17 @@ pub fn redo_stroke() {
 
 pub fn start(plot: Plot) {
   @yard = Courtyard(plot)
-  @chalk = saving.chalk_on(@yard)
-  @outcome = saving.outcome_of(@yard)
+  @chalk = saving.book.chalk_on(@yard)
   @aspect = :roots
   @history.clear()
   @before_stroke = none
   saving.note_visit(plot)
 }
 
-pub fn lift() {
-  @outcome = Report(@yard, @chalk)
-  save()
-}
+pub fn lift() { saving.save(Entry.lifted(@yard, @chalk)) }
 
 pub fn look_at(chosen: Aspect) { @aspect = chosen }
 
-fn save() { saving.save(@yard.plot, @chalk, @outcome) }
+fn save() {
+  saving.save(Entry { plot: @yard.plot, chalked: @chalk.keys() })
+}

@@ -14,7 +14,10 @@ pub table Tool | label: Str {
 type Grip = on_lamp(offset: Point) | stroking(last: Point)
 data Drag { pointer: Int, grip: Grip }
 
-pub var tool = Tool.lamp
+var picked = Tool.lamp
+
+// Only the lamp is left once the tiles are up, even if it was another tab that lifted them.
+pub live tool = if game.is_lifted { Tool.lamp } else { @picked }
 
 // Where the hand is over the floor, whether or not it's pressing.
 pub var tip: Point? = none
@@ -30,7 +33,7 @@ pub live reaches_for_lamp = match @drag {
 
 pub fn choose(chosen: Tool) {
   let_go()
-  @tool = chosen
+  @picked = chosen
 }
 
 fn place_of(event: PointerEvent) -> Point { point(event.x, event.y) * (floor_width / event.width) }

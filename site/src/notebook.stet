@@ -1,7 +1,8 @@
 // What the browser keeps: the chalk on each floor, and how the lifted ones turned out.
 import json { Json }
-import ./courtyard { Plot }
-import ./scoring { Score }
+import ./courtyard { Courtyard, Plot }
+import ./report { Report }
+import ./scoring { Chalk, Score }
 
 // `shallowest` is in micrometers.
 pub data Summary { score: Score, branches_found: Size, branches_showing: Size, shallowest: Size? }
@@ -10,6 +11,28 @@ pub Summary is Json
 // `summary` is none until the floor's tiles are lifted.
 pub data Entry { plot: Plot, chalked: List<Int>, summary: Summary? = none }
 pub Entry is Json
+
+pub fn Entry.lifted(yard: Courtyard, chalk: Chalk) -> Entry {
+  spec judged = Report(yard, chalk)
+  claim result.plot == yard.plot
+  claim every tile: Int { result.chalked.has(tile) == chalk.has(tile) }
+  claim result.summary is some(summary)
+    and summary.score == judged.tally.score()
+    and summary.branches_found == judged.branches_found()
+    and summary.branches_showing == judged.branches_showing()
+    and summary.shallowest == judged.shallowest()?.bulge
+
+  Entry { plot: yard.plot, chalked: chalk.keys(), summary: summarize(Report(yard, chalk)) }
+}
+
+fn summarize(judged: Report) -> Summary {
+  Summary {
+    score: judged.tally.score(),
+    branches_found: judged.branches_found(),
+    branches_showing: judged.branches_showing(),
+    shallowest: judged.shallowest()?.bulge,
+  }
+}
 
 pub type Notebook { pub latest: Plot = Plot {}, pub readonly entries: List<Entry> = [] }
   // A floor has one entry at most. Saved text is tested for this as it's read.
@@ -40,6 +63,27 @@ pub fn Notebook.is_lifted(self, plot: Plot) -> Bool {
   @entries.any(it => it.plot == plot and it.summary is not none)
 }
 
+// What's saved may have been changed by hand, so it can name tiles that aren't there.
+pub fn Notebook.chalk_on(self, yard: Courtyard) -> Chalk {
+  claim every tile: Int {
+    result.has(tile)
+      == (0 <= tile < yard.slabs.size
+        and @entry(yard.plot) is some(found)
+        and found.chalked.has(tile))
+  }
+
+  entry = @entry(yard.plot) else return Set()
+  Set.of(entry.chalked.filter(tile => 0 <= tile < yard.slabs.size))
+}
+
+// The result that the page shows for a floor. It's none until the tiles are lifted.
+pub fn Notebook.outcome_of(self, yard: Courtyard) -> Report? {
+  claim (result is not none) == @is_lifted(yard.plot)
+  claim if result is some(shown) { shown == Report(yard, @chalk_on(yard)) }
+
+  if @is_lifted(yard.plot) { Report(yard, @chalk_on(yard)) } else { none }
+}
+
 // A floor's first result stands, since after that the player has seen its roots.
 pub fn Notebook.write(edit self, entry: Entry) {
   claim every earlier in old @entries {
@@ -54,6 +98,24 @@ pub fn Notebook.write(edit self, entry: Entry) {
   if @is_lifted(entry.plot) { return }
   @entries.retain(it => it.plot != entry.plot)
   @entries.push(entry)
+}
+
+// Lifting a floor for the first time shows the result of just the chalk that was on it.
+pub fn lifting_shows_the_tracing(take book: Notebook, yard: Courtyard, chalk: Chalk) -> Bool {
+  require not book.is_lifted(yard.plot)
+  claim result
+
+  book.write(Entry.lifted(yard, chalk))
+  book.outcome_of(yard) == Report(yard, chalk)
+}
+
+// Once a floor shows a result, it shows the same one whatever is written next.
+pub fn the_first_result_stands(take book: Notebook, yard: Courtyard, later: Entry) -> Bool {
+  claim result
+
+  shown = book.outcome_of(yard) else return true
+  book.write(later)
+  book.outcome_of(yard) == shown
 }
 
 // The next floor under the same tree whose tiles are still down.

@@ -3,7 +3,11 @@ import ./courtyard { Courtyard }
 import ./findings { Finding }
 import ./scoring { Chalk, Tally, Verdict }
 
-pub data Report { verdicts: List<Verdict>, tally: Tally, branches: List<Finding> }
+pub type Report {
+  pub readonly verdicts: List<Verdict>,
+  pub readonly tally: Tally,
+  pub readonly branches: List<Finding>,
+}
 
 pub fn Report.new(yard: Courtyard, chalk: Chalk) -> Report {
   spec beds = yard.ground.beds

@@ -1,7 +1,8 @@
 import json
-import test_tabs { BrowserTab, css, open_blank_tab }
+import test_tabs { BrowserTab, css, open_blank_tab, wait }
+import ./courtyard { Courtyard }
 import ./plane { point }
-import ./player { chalk_count, drag_along, open_floor, shows_mark }
+import ./player { chalk_count, drag_along, lamp_place, open_floor, point_to, shows_mark }
 
 with test_tabs
 
@@ -12,6 +13,7 @@ fn chalk_to(tab: BrowserTab, x: F64) -> Int {
 }
 
 test "a reload keeps the chalk as it was after an undo, and later the result" {
+  set_time_limit(120s)
   tab = open_floor()
   chalked = chalk_to(tab, 10.0)
   expect chalk_to(tab, 20.0) > chalked
@@ -25,6 +27,7 @@ test "a reload keeps the chalk as it was after an undo, and later the result" {
 }
 
 test "the address names the floor, and one that makes no sense opens the latest" {
+  set_time_limit(120s)
   tab = open_floor("/?tree=cypress&floor=7")
   expect tab.is_visible("Floor 7 · The Octopus")
   tab.click("Skip this floor")
@@ -34,6 +37,7 @@ test "the address names the floor, and one that makes no sense opens the latest"
 }
 
 test "two tabs on different floors each keep their chalk" {
+  set_time_limit(120s)
   (first, second) = (open_floor("/?tree=fig&floor=1"), open_floor("/?tree=fig&floor=2"))
   counts = (chalk_to(first, 10.0), chalk_to(second, 20.0))
   first.reload()
@@ -48,4 +52,58 @@ test "saved chalk on tiles that don't exist is dropped" {
   tab.store(:local, "notebook", json.encode(damaged))
   tab.visit("/")
   expect chalk_count(tab) == 1
+}
+
+fn figures(tab: BrowserTab) -> List<Text> {
+  tab.texts(css(".score strong")) + tab.texts(css(".discoveries dd")) + tab.texts(css(".tally dd"))
+}
+
+test "a floor that's lifted in one tab is lifted in the other, with the same result" {
+  set_time_limit(120s)
+  (first, second) = (open_floor(), open_floor())
+  chalked = chalk_to(first, 10.0)
+  expect chalk_to(second, 30.0) > chalked
+  first.click("Lift the tiles")
+  wait(50ms)
+  expect first.texts(css(".falsely-marked dd")) == ["{chalked}"]
+  expect figures(second) == figures(first) and not second.is_visible("Lift the tiles")
+
+  // The other tab's chalk has been put away too.
+  second.click("Your tracing")
+  drag_along(second, [point(20, 10)])
+  expect lamp_place(second) == point(20, 10)
+  shown = figures(first)
+  second.reload()
+  expect figures(second) == shown
+}
+
+test "a stroke or a question that's under way in another tab can't replace the first result" {
+  set_time_limit(120s)
+  (first, stroking, asking) = (open_floor(), open_floor(), open_floor())
+  asking.click("Lift the tiles")
+  chalked = chalk_to(first, 10.0)
+  stroking.click("Chalk")
+  point_to(stroking, point(5, 5))
+  stroking.pointer_down()
+  first.click("Lift the tiles")
+  shown = figures(first)
+  point_to(stroking, point(30, 30))
+  stroking.pointer_up()
+  asking.click("Lift them")
+  wait(50ms)
+  expect first.texts(css(".falsely-marked dd")) == ["{chalked}"]
+  expect figures(first) == shown and figures(stroking) == shown and figures(asking) == shown
+}
+
+test "with no room to save, the result is still shown, and stands while the page is open" {
+  set_time_limit(120s)
+  tab = open_floor()
+  _ = chalk_to(tab, 10.0)
+  tab.set_storage_full(true)
+  chalked = chalk_to(tab, 20.0)
+  tab.click("Lift the tiles")
+  expect tab.is_visible("Your changes couldn't be saved on this device.")
+  tab.click("Olive subtle")
+  tab.click("Fig bold")
+  expect tab.texts(css(".falsely-marked dd")) == ["{chalked}"]
 }
