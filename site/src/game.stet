@@ -54,14 +54,12 @@ pub fn wash() {
 
 pub fn undo_stroke() {
   end_stroke()
-  @history.undo(edit @chalk)
-  save()
+  if @history.undo(edit @chalk) { save() }
 }
 
 pub fn redo_stroke() {
   end_stroke()
-  @history.redo(edit @chalk)
-  save()
+  if @history.redo(edit @chalk) { save() }
 }
 
 pub fn start(plot: Plot) {

@@ -45,6 +45,17 @@ test "two tabs on different floors each keep their chalk" {
   expect (chalk_count(first), chalk_count(second)) == counts
 }
 
+test "on one floor the later tab's chalk is kept, and an undo of nothing doesn't count as chalking" {
+  set_time_limit(120s)
+  (first, second, idle) = (open_floor(), open_floor(), open_floor())
+  earlier = chalk_to(first, 30.0)
+  later = chalk_to(second, 10.0)
+  for key in ["c", "ctrl+z", "ctrl+shift+z"] { idle.press(key) }
+
+  first.reload()
+  expect 0 < later < earlier and chalk_count(first) == later
+}
+
 test "saved chalk on tiles that don't exist is dropped" {
   var damaged = Notebook()
   damaged.write(Entry { plot: Plot {}, chalked: [-1, 7, 7, 99_999] })
