@@ -1,10 +1,12 @@
 import random
+import ./courtyard { Courtyard, Plot }
 import ./ground { least_rise }
 import ./heave { Heave }
 import ./lighting { lamplight, shine }
 import ./mosaic
-import ./plane { distance, point }
+import ./plane { distance, margin, point }
 import ./scenes { Scene }
+import ./scoring
 import ./slabs { worn }
 
 // This is the fewest pixels that the page ever draws with, and is 16 to a tile.
@@ -28,10 +30,14 @@ fn changed_pixels(before: [u8], after: [u8], center: Point) -> Int {
   changed
 }
 
+fn resting_slabs(scene: Scene) -> List<Slab> {
+  var rng = random.new(0)
+  mosaic.tiles(scene).map(tile => worn(tile, edit rng))
+}
+
 test "a lone, level tile with the least rise that counts still alters the picture" {
   set_time_limit(120s)
-  var rng = random.new(0)
-  resting = mosaic.tiles(Scene.all[each(0..Scene.all.size)]).map(tile => worn(tile, edit rng))
+  resting = resting_slabs(Scene.all[each(0..Scene.all.size)])
   lamp = each(point(12, 12), point(28, 30))
   var raised = copy resting, centers = List<Point>()
   for i, slab in resting {
@@ -45,4 +51,91 @@ test "a lone, level tile with the least rise that counts still alters the pictur
   (before, after) = (lit(resting, lamp), lit(raised, lamp))
   expect centers.size > 15
   for at in centers { expect changed_pixels(before, after, at) >= 10 }
+}
+
+// The floor with the lamp at each of nine places, at the height that it starts with.
+fn lit_all_round(laid: [Slab]) -> List<List<u8>> {
+  floor = pave(laid, List.filled(laid.size, false), test_side)
+  List.filled_by(
+    9,
+    i => shine(floor, lamplight(point(F64(i % 3), F64(i / 3)) * 14.0 + point(7, 7), 1.0)),
+  )
+}
+
+// Deals tiles into groups, in each of which they're too far apart to alter each other's pixels.
+fn spread_out(tiles: [Int], laid: [Slab]) -> List<List<Int>> {
+  var groups = List<List<Int>>()
+  for tile in tiles {
+    at = laid[tile].tile.center
+    room = groups.find_where(group => group.all(it => distance(laid[it].tile.center, at) > 3.5))
+    if room is some(index) { groups[index].push(tile) } else { groups.push([tile]) }
+  }
+
+  groups
+}
+
+// There's a floor for each picture. Cypress 38 and fig 27 had the least visible tiles among the
+// first 40 floors of each tree.
+test "each tile that can be missed on a real floor alters the picture, whatever lies beside it" {
+  set_time_limit(300s)
+  yard = Courtyard(
+    each(
+      Plot { tree: :cypress, number: 25 },
+      Plot { tree: :cypress, number: 38 },
+      Plot { tree: :fig, number: 27 },
+      Plot { tree: :olive, number: 8 },
+    )
+  )
+  resting = resting_slabs(yard.plot.scene())
+  verdicts = scoring.verdicts(yard.ground.beds, Set())
+  (tiles, rises) = (List.filled_by(verdicts.size, i => i), yard.ground.beds.map(bed => bed.rise()))
+  missable = tiles.filter(it => verdicts[it] == :missed)
+  centers = resting.map(it => it.tile.center)
+
+  // The floor has the hard cases: a faint tile beside a much bolder one, and a tile at the edge.
+  expect missable.any(faint => {
+    rises[faint] < 350
+      and missable.any(
+        it => rises[it] > 2 * rises[faint] and distance(centers[it], centers[faint]) < 1.3
+      )
+  })
+
+  expect missable.any(it => margin(centers[it]) < 0.6)
+
+  // Each is compared with the same floor in which only that tile has settled back.
+  expect tiles.all(it => missable.has(it) or yard.slabs[it] == resting[it])
+  real = lit_all_round(yard.slabs)
+  for group in spread_out(missable, resting) {
+    settled =
+      lit_all_round(tiles.map(it => if group.has(it) { resting[it] } else { yard.slabs[it] }))
+    for tile in group {
+      changes = List.filled_by(9, lamp => changed_pixels(settled[lamp], real[lamp], centers[tile]))
+      expect changes.any(it => it >= 40)
+    }
+  }
+}
+
+type Sign = rise | tilt | open_joint
+
+test "a rise, a tilt and an opened joint each show by themselves" {
+  set_time_limit(120s)
+  resting = resting_slabs(Scene.all[0])
+  lamp = point(21, 21)
+  sign = each(Sign.rise, Sign.tilt, Sign.open_joint)
+  sample = resting.filter(it => 5.0 < distance(it.tile.center, lamp) < 8.0)
+  chosen = spread_out(List.filled_by(sample.size, i => i), sample)[0].map(it => sample[it])
+  moved = resting.map(slab => {
+    if not chosen.has(slab) { return slab }
+    uphill = (slab.tile.center - lamp).normalize_or_zero() * 0.03
+    heaved = slab.heaved(Heave { rise: 1000, slope: uphill })
+    match sign {
+      :rise => Slab { ..slab, height: heaved.height }
+      :tilt => Slab { ..slab, slope: heaved.slope }
+      :open_joint => Slab { ..slab, tile: heaved.tile, cracking: heaved.cracking }
+    }
+  })
+
+  (before, after) = (lit(resting, lamp), lit(moved, lamp))
+  expect chosen.size > 5
+  for slab in chosen { expect changed_pixels(before, after, slab.tile.center) >= 10 }
 }

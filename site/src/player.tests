@@ -32,12 +32,14 @@ pub fn color_on(tab: BrowserTab, canvas: Str, at: Point) -> TestColor {
   tab.color_at(css(canvas), pixels.x, pixels.y)
 }
 
+pub fn lamp_place(tab: BrowserTab) -> Point { exact_lamp_place(tab).map(it => it.round()) }
+
 // The lamp's transform is "translate(X Y)".
-pub fn lamp_place(tab: BrowserTab) -> Point {
+pub fn exact_lamp_place(tab: BrowserTab) -> Point {
   transform = tab.attribute(css(".lamp"), "transform") else panic("the lamp has no transform")
   numbers = transform.replace("translate(", "").replace(")", "").split(' ').list()
   [x, y] = numbers.filter_map(it => it.to_float()) else panic("the transform has another form")
-  point(x.round(), y.round())
+  point(x, y)
 }
 
 // Whether anything is drawn over the middle of the tile that's nearest to a place.
