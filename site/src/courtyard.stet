@@ -33,6 +33,11 @@ pub type Courtyard {
     if bed is :root(branch, _) { branch < @branches.size }
   }
 
+  // The tiles that can be missed are moved, and a root that's any deeper leaves its tile at rest.
+  claim every tile, bed in @ground.beds {
+    if bed.is_raised() { @slabs[tile].is_moved() } else { @slabs[tile].is_at_rest() }
+  }
+
 pub fn Courtyard.new(plot: Plot) -> Courtyard {
   claim result.plot == plot
 
