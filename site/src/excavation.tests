@@ -1,9 +1,17 @@
-import test_tabs { css, wait }
+import test_tabs { BrowserTab, css, wait }
 import ./courtyard { Courtyard, Plot }
+import ./ground { Bed }
 import ./plane { distance, point }
 import ./player { color_on, crest_of, drag_along, in_pixels, lamp_place, trace_and_lift }
 
 with test_tabs
+
+fn is_ringed(tab: BrowserTab, yard: Courtyard, bed: Bed) -> Bool {
+  center = yard.slabs[yard.ground.beds.find(bed) else panic("no tile has that bed")].tile.center
+  (ring, floor) = (tab.bounding_box(css(".excavation .ring")), tab.bounding_box(css(".floor")))
+  middle = point(ring.x + ring.width / 2.0 - floor.x, ring.y + ring.height / 2.0 - floor.y)
+  distance(middle, in_pixels(tab, center)) < 1.0
+}
 
 test "the roots are drawn where they grew, pale if they were found and red if they were missed" {
   yard = Courtyard(Plot {})
@@ -20,10 +28,19 @@ test "the roots are drawn where they grew, pale if they were found and red if th
   expect tab.texts(css(".excavation li")) == labels
 
   // Only the main root was found, so the ring is on the highest tile of all.
-  highest = yard.slabs[yard.ground.beds.find(top) else 0].tile.center
-  (ring, floor) = (tab.bounding_box(css(".excavation .ring")), tab.bounding_box(css(".floor")))
-  middle = point(ring.x + ring.width / 2.0 - floor.x, ring.y + ring.height / 2.0 - floor.y)
-  expect distance(middle, in_pixels(tab, highest)) < 1.0
+  expect is_ringed(tab, yard, top)
+}
+
+test "when two branches are found, the ring is on the crest of the shallower" {
+  set_time_limit(120s)
+  yard = Courtyard(Plot {})
+  tab = trace_and_lift([crest_of(yard, 0), crest_of(yard, 2)])
+  tab.set_frame_rate(4)
+  wait(5s)
+  top = yard.ground.beds.filter(bed => bed is :root(2, _)).max_by(bed => bed.rise())
+    else panic("it has no tiles")
+  expect tab.texts(css(".excavation li"))[2] == "✓ {in_millimeters(top.rise())}"
+  expect is_ringed(tab, yard, top)
 }
 
 test "the tiles can be put back while they're still flying, to go over them with the lamp" {
