@@ -8,16 +8,16 @@ tiles to see the root system, the branches that you found and the shallowest bul
     stet test           # needs Chromium
     stet release        # writes the site to site/dist
 
-It's written in Stet, and needs Node 22.15 or later to build. Stet's pages are experimental, and this
-one has been tried only in Chromium.
+It's written in Stet, and needs Node 22.15 or later to build. Stet's pages are experimental, and
+this one has been tried only in Chromium.
 
 ## How to play
 
-- Choose the **lamp**, the **chalk** or the **sponge**, and drag on the floor. The lamp can be picked
-  up whichever you hold. Lowering it lengthens the shadows.
+- Choose the **lamp**, the **chalk** or the **sponge**, and drag on the floor. The lamp can be
+  picked up whichever you hold. Lowering it lengthens the shadows.
 - Start where the tree stands. A fig's roots are bold, an olive's subtle and a cypress's faint.
-- **Lift the tiles** when you're done. "Your tracing" then shows each tile's verdict, and lets you go
-  back over what you missed with the lamp.
+- **Lift the tiles** when you're done. "Your tracing" then shows each tile's verdict, and lets you
+  go back over what you missed with the lamp.
 - The browser keeps each floor's chalk and result in a notebook. An address such as
   `?tree=olive&floor=12` is the same puzzle for everyone.
 - It can be played by keyboard too. Press `?` for the keys.
@@ -42,34 +42,59 @@ The brief left these open, so they were decided here:
 - A branch is found once half of the tiles that it raises are chalked. One that raises none isn't
   counted. So chalking everything does "find" every branch, and only the score shows it up.
 - A bulge is one branch's, and is measured at its highest tile.
-- A floor can be lifted once, and its first result stands.
+- A floor can be lifted once, and its first result stands. Any other tab on that floor then shows
+  the same result, and drops its own chalk. The notebook is the only record of this, so a floor can
+  be lifted again if the browser's data is cleared or couldn't be saved. And if two tabs lift it
+  within a few milliseconds, either result may be kept.
 - If two tabs chalk the same floor, the later one's chalk is kept.
 
 ## What's proved
 
-For every floor and every set of chalked tiles:
+These hold for every floor and every set of chalked tiles. They're about the report that the page
+draws its results from. No proof covers the drawing itself, or which tiles a stroke chalks.
 
-- Each tile gets the one verdict in the table above, and the four counts add up to the number of
-  tiles.
-- A tile can be missed only if it's raised, and the score is never lower than it would be without the
-  roots that raise nothing.
-- Chalking every raised tile and no bare one scores 100. Chalking the whole floor scores under 50.
-  This needs a floor with a raised tile, and with roots under less than half of it. That's checked
-  on every floor as it's made, and the roots are grown again if it fails.
-- A branch is called missed only if a tile that it raises was left unchalked, and found only if one
-  was chalked. Of the found branches, the one with the least bulge is named the shallowest. Counting
-  a branch's tiles and measuring its bulge are only tested.
-- Writing to the notebook never removes a result, or another floor's chalk.
+- **Tiles.** Each gets the one verdict in the table above. Each of the four counts is the number of
+  tiles with that verdict, and the score is exactly the formula.
+- **Deep roots.** A tile can be missed only if a root pushes it by 0.3 mm or more. Every such tile
+  is modeled as at least 0.22 mm up, in cracked grout, and every other as within 0.08 mm of level,
+  in sound grout. The roots that raise nothing never lower the score, or change any branch's result.
+- **The score.** Chalking every raised tile and no bare one scores 100, and chalking the whole floor
+  scores under 50. Chalking more of the roots, or wiping the bare floor, never lowers it.
+- **Branches.** Every branch is reported on, and every raised tile belongs to one. A branch is found
+  just when it raises a tile and at least half of those that it raises are chalked. Its bulge is the
+  rise of its highest tile, and the found branch with the least bulge is named the shallowest.
+- **The notebook.** It has one entry at most for each floor. Writing to it never changes a result,
+  or another floor's chalk. Lifting a floor gives the report for the chalk that was on it, with the
+  same figures in the notebook, and nothing that's written later changes that report. The page can
+  get a report only from a notebook, and writes to storage only through two functions in
+  saving.stet. That those keep the notebook from one visit to the next is only tested.
+
+The proofs start from which branch pushes each tile, and how hard. Working that out from the roots'
+shapes is only tested.
+
+## What's checked as it runs
+
+- A floor must have a raised tile, and roots under less than half of it, or the scores of 100 and
+  under 50 wouldn't follow. Each floor is checked as it's made, and its roots are grown again if it
+  fails.
+- A saved notebook that can't be read, or has two entries for a floor, is set aside for an empty
+  one.
 
 ## What's only tested
 
-- The tiles that are drawn as moved are exactly those that can be missed, on a sample of floors. In
-  each picture, sampled tiles with the least rise still change the lit pixels. Whether a person can
-  spot them hasn't been tried with players.
-- Shadows fall on the right side and have the right length. Tiles are laid without overlapping.
+- An address gives the floor that it gave when it was first published. `stet test` checks the four
+  pictures and 18 floors, and three floors in the browser. slow/every_floor.stet checks that all
+  29,997 can be made and haven't changed, and is run by hand.
+- On four real floors, each tile that can be missed changes at least 40 pixels by 24 levels of 255,
+  under one of nine places of the lamp. That includes faint tiles beside bolder ones, and tiles at
+  the edge. Around one floor's faintest tile, the browser's canvas has just the pixels that the
+  tests work out. Whether a person can spot them hasn't been tried with players.
+- A rise, a tilt and an opened joint each show by themselves, and so does a lone tile with the least
+  rise. Shadows fall on the right side and have the right length. Tiles are laid without
+  overlapping.
 - One stroke along each branch scores at least 85, on a sample of floors.
-- All that the page does and shows: dragging, touch, keys, undo, saving, the figures, the marks and
-  the uncovered roots.
+- All that the page does and shows: dragging, touch, keys, undo, saving, several tabs, full storage,
+  the figures, the marks and the uncovered roots.
 
 ## The code
 
@@ -85,7 +110,8 @@ It's all in site/src, with each file's tests beside it.
 | The views | app, stage, masthead, toolbox, results, excavation, journal, keys, sharing |
 
 Saved chalk names tiles by their position in the order of laying. So a change to how tiles are laid
-or roots are grown changes the floors that people have saved and shared.
+or roots are grown changes the floors that people have saved and shared. pinned.tests fails if that
+happens. Run slow/every_floor.stet too, as its first lines say, after touching that code.
 
 The page uses Stet's look, icons, dialog, tabs, toasts, tooltips, shortcuts, data_table and undo. It
 leaves out extra/zoomable and extra/gestures, since they take a drag as a pan, and here a drag moves
