@@ -56,6 +56,17 @@ test "on one floor the later tab's chalk is kept, and an undo of nothing doesn't
   expect 0 < later < earlier and chalk_count(first) == later
 }
 
+test "a tab that was left open doesn't erase a tracing, by chalking or by lifting the tiles" {
+  set_time_limit(120s)
+  (tracing, forgotten) = (open_floor(), open_floor())
+  traced = chalk_to(tracing, 30.0)
+  if each(false, true) { _ = chalk_to(forgotten, 10.0) }
+  forgotten.click("Lift the tiles")
+  if forgotten.count(css("dialog")) > 0 { forgotten.click("Lift them") }
+  tracing.reload()
+  expect tracing.texts(css(".falsely-marked dd")) == ["{traced}"]
+}
+
 test "saved chalk on tiles that don't exist is dropped" {
   var damaged = Notebook()
   damaged.write(Entry { plot: Plot {}, chalked: [-1, 7, 7, 99_999] })
