@@ -43,10 +43,10 @@ The brief left these open, so they were decided here:
   counted. So chalking everything does "find" every branch, and only the score shows it up.
 - A bulge is one branch's, and is measured at its highest tile.
 - A floor can be lifted once, and its first result stands. Any other tab on that floor then shows
-  the same result, and drops its own chalk. The notebook is the only record of this, so a floor can
+  the same result. The notebook is the only record of this, so a floor can
   be lifted again if the browser's data is cleared or couldn't be saved. And if two tabs lift it
   within a few milliseconds, either result may be kept.
-- If two tabs chalk the same floor, the later one's chalk is kept.
+- Two tabs on one floor share its chalk. Undo takes back only the tiles that its own tab changed.
 
 ## What's proved
 

@@ -5,7 +5,7 @@ import widgets/tooltips
 import ./game
 import ./keys
 import ./masthead { Masthead }
-import ./notebook { Entry, Notebook }
+import ./notebook { Notebook }
 import ./report { Report }
 import ./results { Results }
 import ./saving
@@ -15,10 +15,10 @@ import ./toolbox { Toolbox }
 const config = site.Config { base: "./", wasm: ["site/src/relief"] }
 
 // Every result that the page shows comes from the notebook, where a floor's first one stands.
-claim never uses Report.new except [Notebook.outcome_of, Entry.lifted]
+claim never uses Report.new except [Notebook.outcome_of, Notebook.lift]
 
 // And nothing else writes to the browser's storage, where it could replace the notebook.
-claim never uses Storage.set except [saving.save, saving.note_visit]
+claim never uses Storage.set except [saving.touch, saving.lift, saving.note_visit]
 
 view Page() {
   <main class="dark" on.keydown={keys.press(event)}>

@@ -1,10 +1,9 @@
 // The courtyard that's being played, and the player's progress in it.
 import extra/undo { History }
+import ./chalking { Touches }
 import ./courtyard { Courtyard, Plot }
-import ./notebook { Entry }
 import ./plane { Point }
 import ./saving
-import ./scoring { Chalk }
 
 // The two ways to look at a floor that has been judged.
 pub table Aspect | label: Str {
@@ -13,7 +12,11 @@ pub table Aspect | label: Str {
 }
 
 pub var yard = Courtyard(saving.opening_plot())
-pub var chalk = saving.book.chalk_on(@yard)
+
+// The notebook has all the chalk, whichever tab drew it, apart from the stroke that's under way.
+var under_way: Touches = Map()
+live saved_chalk = saving.book.chalk_on(@yard)
+pub live chalk = chalking.applied(@under_way, @saved_chalk)
 
 // This is none until the tiles are lifted. It's read from the notebook, which every tab shares, so
 // that none of them can show a second result for the same floor.
@@ -23,58 +26,53 @@ pub var aspect = Aspect.roots
 pub live is_lifted = @outcome is not none
 pub live shows_roots = @is_lifted and @aspect == :roots
 
-var history = History<Chalk>.new()
-
-// While a stroke is being made, this is the chalk from before it.
-var before_stroke: Chalk? = none
+// A step has just the tiles that it changed, so undoing it leaves another tab's chalk alone.
+var last_step: Touches = Map()
+var history = History<Touches>.new()
 
 pub live can_undo = @history.can_undo()
 pub live can_redo = @history.can_redo()
 
 // Chalks or wipes the tiles along a line. Until `end_stroke`, it's all one step to undo.
 pub fn stroke(from: Point, to: Point, is_wiping: Bool) {
-  if @before_stroke is none { @before_stroke = @chalk }
-  for tile in @yard.tiles_along(from, to) {
-    if is_wiping { @chalk.swap_remove(tile) } else { @chalk.add(tile) }
-  }
+  for tile in @yard.tiles_along(from, to) { @under_way[tile] = not is_wiping }
 }
 
 pub fn end_stroke() {
-  before = @before_stroke.take() else return
-  if before == @chalk { return }
-  @history.record(before)
-  save()
+  if @under_way.is_empty() { return }
+  step = saving.touch(@yard, @under_way)
+  @under_way.clear()
+  if not step.is_empty() { @history.record(replace(edit @last_step, step)) }
 }
 
 pub fn wash() {
   end_stroke()
-  @history.change(edit @chalk, it => it.clear())
-  save()
+  @under_way = Map.of(@chalk.keys(), tile => (tile, false))
+  end_stroke()
 }
 
 pub fn undo_stroke() {
   end_stroke()
-  if @history.undo(edit @chalk) { save() }
+  undoing = chalking.reversed(@last_step)
+  if @history.undo(edit @last_step) { _ = saving.touch(@yard, undoing) }
 }
 
 pub fn redo_stroke() {
   end_stroke()
-  if @history.redo(edit @chalk) { save() }
+  if @history.redo(edit @last_step) { _ = saving.touch(@yard, @last_step) }
 }
 
 pub fn start(plot: Plot) {
+  end_stroke()
   @yard = Courtyard(plot)
-  @chalk = saving.book.chalk_on(@yard)
   @aspect = :roots
   @history.clear()
-  @before_stroke = none
   saving.note_visit(plot)
 }
 
-pub fn lift() { saving.save(Entry.lifted(@yard, @chalk)) }
+pub fn lift() {
+  end_stroke()
+  saving.lift(@yard)
+}
 
 pub fn look_at(chosen: Aspect) { @aspect = chosen }
-
-fn save() {
-  saving.save(Entry { plot: @yard.plot, chalked: @chalk.keys() })
-}

@@ -4,6 +4,7 @@ import test_tabs { BrowserTab, css }
 import ./notebook { Notebook }
 import ./plane { point }
 import ./player { chalk_count, drag_along, open_floor }
+import ./scoring { Chalk }
 
 with test_tabs
 
@@ -17,7 +18,7 @@ fn replayed(chalk: Chalk, from: Chalk, to: Chalk) -> Chalk {
   chalk.difference(from.difference(to)).union(to.difference(from))
 }
 
-fn saved_chalk(tab: BrowserTab, floor: Courtyard) -> Chalk {
+fn stored_chalk(tab: BrowserTab, floor: Courtyard) -> Chalk {
   text = tab.stored(:local, "notebook") else return Set()
   json.decode<Notebook>(text).chalk_on(floor)
 }
@@ -71,12 +72,12 @@ test "whatever two tabs do on one floor, a move changes only its own tiles, and 
       steps = Steps { done: steps.done + [(before, model)] }
     }
 
-    expect saved_chalk(tab, floor) == model
+    expect stored_chalk(tab, floor) == model
     expect tabs.map(chalk_count) == [model.size, model.size]
   }
 
   tabs[rng.below(2)].click("Lift the tiles")
-  expect saved_chalk(tabs[0], floor) == model
+  expect stored_chalk(tabs[0], floor) == model
   for tab in tabs {
     expect tab.texts(css(".falsely-marked dd")) == ["{model.size}"]
   }
@@ -88,12 +89,12 @@ test "a tab that slept through another's chalking keeps that chalk, whatever it 
   tab = open_floor()
   tab.press("c")
   drag_along(tab, [point(1, 1)])
-  own = saved_chalk(tab, floor).keys()
+  own = stored_chalk(tab, floor).keys()
   others = floor.tiles_along(point(20, 1), point(30, 1)).map(it => Int(it))
   entry = `{"plot":{"tree":"fig","number":1},"chalked":` + json.encode(own + others) + "}"
   tab.store(:local, "notebook", `{"entries":[` + entry + "]}", is_heard: false)
   button = each("Undo", "Wash off", "Lift the tiles")
   tab.click(button)
-  expect saved_chalk(tab, floor)
+  expect stored_chalk(tab, floor)
     == Set.of(if button == "Lift the tiles" { own + others } else { others })
 }

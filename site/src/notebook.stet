@@ -1,5 +1,6 @@
 // What the browser keeps: the chalk on each floor, and how the lifted ones turned out.
 import json { Json }
+import ./chalking { Touches }
 import ./courtyard { Courtyard, Plot }
 import ./report { Report }
 import ./scoring { Chalk, Score }
@@ -12,7 +13,7 @@ pub Summary is Json
 pub data Entry { plot: Plot, chalked: List<Int>, summary: Summary? = none }
 pub Entry is Json
 
-pub fn Entry.lifted(yard: Courtyard, chalk: Chalk) -> Entry {
+fn Entry.lifted(yard: Courtyard, chalk: Chalk) -> Entry {
   spec judged = Report(yard, chalk)
   claim result.plot == yard.plot
   claim every tile: Int { result.chalked.has(tile) == chalk.has(tile) }
@@ -85,7 +86,7 @@ pub fn Notebook.outcome_of(self, yard: Courtyard) -> Report? {
 }
 
 // A floor's first result stands, since after that the player has seen its roots.
-pub fn Notebook.write(edit self, entry: Entry) {
+fn Notebook.write(edit self, entry: Entry) {
   claim every earlier in old @entries {
     if earlier.plot != entry.plot or earlier.summary is not none { @entries.has(earlier) }
   }
@@ -100,13 +101,34 @@ pub fn Notebook.write(edit self, entry: Entry) {
   @entries.push(entry)
 }
 
-// Lifting a floor for the first time shows the result of just the chalk that was on it.
-pub fn lifting_shows_the_tracing(take book: Notebook, yard: Courtyard, chalk: Chalk) -> Bool {
-  require not book.is_lifted(yard.plot)
-  claim result
+// Chalks and wipes some tiles of a floor, and gives the touches that made a difference.
+pub fn Notebook.touch(edit self, yard: Courtyard, touches: Touches) -> Touches {
+  spec before = old @chalk_on(yard)
+  claim if old @is_lifted(yard.plot) { identical(@entries, old @entries) }
+  claim if not old @is_lifted(yard.plot) {
+    every tile in 0..yard.slabs.size {
+      @chalk_on(yard).has(tile) == (touches.get(tile) else before.has(tile))
+    }
+  }
 
-  book.write(Entry.lifted(yard, chalk))
-  book.outcome_of(yard) == Report(yard, chalk)
+  claim @is_lifted(yard.plot) == old @is_lifted(yard.plot)
+  claim every other in old @entries { other.plot == yard.plot or @entries.has(other) }
+
+  if @is_lifted(yard.plot) { return Map() }
+  chalk = @chalk_on(yard)
+  @write(Entry { plot: yard.plot, chalked: chalking.applied(touches, chalk).keys() })
+  chalking.effective(touches, chalk)
+}
+
+// Lifting a floor loses no chalk, and shows the result of just the chalk that was on it.
+pub fn Notebook.lift(edit self, yard: Courtyard) {
+  claim @chalk_on(yard) == old @chalk_on(yard)
+  claim @outcome_of(yard) == Report(yard, old @chalk_on(yard))
+  claim every other in old @entries { other.plot == yard.plot or @entries.has(other) }
+
+  chalk = @chalk_on(yard)
+  @write(Entry.lifted(yard, chalk))
+  proof report.equal_chalk_gives_equal_reports(yard, @chalk_on(yard), chalk)
 }
 
 // Once a floor shows a result, it shows the same one whatever is written next.

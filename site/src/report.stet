@@ -60,6 +60,18 @@ pub proof fn every_raised_tile_has_a_branch(yard: Courtyard, chalk: Chalk) {
   }
 }
 
+// The order in which tiles were chalked doesn't matter.
+pub proof fn equal_chalk_gives_equal_reports(yard: Courtyard, chalk: Chalk, other: Chalk) {
+  require every tile: Int { chalk.has(tile) == other.has(tile) }
+  claim Report(yard, chalk) == Report(yard, other)
+
+  beds = yard.ground.beds
+  prove Report(yard, chalk).tally == Report(yard, other).tally
+  prove every branch in 0..yard.branches.size {
+    findings.finding(beds, chalk, branch) == findings.finding(beds, other, branch)
+  }
+}
+
 pub fn Report.branches_found(self) -> Size {
   claim result == @branches.count(it => it.raised > 0 and 2 * it.chalked >= it.raised)
 

@@ -1,8 +1,9 @@
 // Keeps the notebook in the browser, and the floor's name in the address.
 import router
 import storage
-import ./courtyard { FloorNumber, Plot }
-import ./notebook { Entry, Notebook }
+import ./chalking { Touches }
+import ./courtyard { Courtyard, FloorNumber, Plot }
+import ./notebook { Notebook }
 import ./roots { Tree }
 
 live slot = storage.slot("notebook", Notebook())
@@ -20,4 +21,9 @@ pub fn note_visit(plot: Plot) {
   router.replace("?tree={plot.tree.name}&floor={plot.number}")
 }
 
-pub fn save(entry: Entry) { @slot.change(it => it.write(entry)) }
+// Gives the touches that made a difference.
+pub fn touch(yard: Courtyard, touches: Touches) -> Touches {
+  @slot.change(it => it.touch(yard, touches))
+}
+
+pub fn lift(yard: Courtyard) { @slot.change(it => it.lift(yard)) }

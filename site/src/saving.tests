@@ -1,4 +1,3 @@
-import json
 import test_tabs { BrowserTab, css, open_blank_tab, wait }
 import ./courtyard { Courtyard }
 import ./plane { point }
@@ -45,15 +44,15 @@ test "two tabs on different floors each keep their chalk" {
   expect (chalk_count(first), chalk_count(second)) == counts
 }
 
-test "on one floor the later tab's chalk is kept, and an undo of nothing doesn't count as chalking" {
+test "on one floor both tabs' chalk is kept, and an undo of nothing doesn't count as chalking" {
   set_time_limit(120s)
   (first, second, idle) = (open_floor(), open_floor(), open_floor())
-  earlier = chalk_to(first, 30.0)
-  later = chalk_to(second, 10.0)
+  earlier = chalk_to(first, 10.0)
+  both = chalk_to(second, 30.0)
   for key in ["c", "ctrl+z", "ctrl+shift+z"] { idle.press(key) }
 
   first.reload()
-  expect 0 < later < earlier and chalk_count(first) == later
+  expect 0 < earlier < both and chalk_count(first) == both
 }
 
 test "a tab that was left open doesn't erase a tracing, by chalking or by lifting the tiles" {
@@ -62,16 +61,14 @@ test "a tab that was left open doesn't erase a tracing, by chalking or by liftin
   traced = chalk_to(tracing, 30.0)
   if each(false, true) { _ = chalk_to(forgotten, 10.0) }
   forgotten.click("Lift the tiles")
-  if forgotten.count(css("dialog")) > 0 { forgotten.click("Lift them") }
   tracing.reload()
   expect tracing.texts(css(".falsely-marked dd")) == ["{traced}"]
 }
 
 test "saved chalk on tiles that don't exist is dropped" {
-  var damaged = Notebook()
-  damaged.write(Entry { plot: Plot {}, chalked: [-1, 7, 7, 99_999] })
+  damaged = `{"entries":[{"plot":{"tree":"fig","number":1},"chalked":[-1,7,7,99999]}]}`
   tab = open_blank_tab()
-  tab.store(:local, "notebook", json.encode(damaged))
+  tab.store(:local, "notebook", damaged)
   tab.visit("/")
   expect chalk_count(tab) == 1
 }
@@ -83,14 +80,15 @@ fn figures(tab: BrowserTab) -> List<Text> {
 test "a floor that's lifted in one tab is lifted in the other, with the same result" {
   set_time_limit(120s)
   (first, second) = (open_floor(), open_floor())
-  chalked = chalk_to(first, 10.0)
-  expect chalk_to(second, 30.0) > chalked
+  earlier = chalk_to(first, 10.0)
+  chalked = chalk_to(second, 30.0)
+  expect chalked > earlier
   first.click("Lift the tiles")
   wait(50ms)
   expect first.texts(css(".falsely-marked dd")) == ["{chalked}"]
   expect figures(second) == figures(first) and not second.is_visible("Lift the tiles")
 
-  // The other tab's chalk has been put away too.
+  // The other tab's tools have been put away too.
   second.click("Your tracing")
   drag_along(second, [point(20, 10)])
   expect lamp_place(second) == point(20, 10)
