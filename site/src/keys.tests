@@ -54,3 +54,16 @@ test "once the tiles are up, the chalk's key does nothing, and help still opens"
   tab.press("escape")
   expect not tab.is_visible(role(:dialog, "How to play"))
 }
+
+test "chalk is kept, and can be undone, if Tab goes down before Space comes up" {
+  set_time_limit(120s)
+  tab = open_floor()
+  tab.press("c")
+  tab.key_down("space")
+  tab.press("tab")
+  tab.key_up("space")
+  chalked = chalk_count(tab)
+  expect chalked > 0 and not tab.is_disabled("Undo")
+  tab.reload()
+  expect chalk_count(tab) == chalked
+}
