@@ -101,6 +101,7 @@ pub fn press_key(event: KeyEvent) {
   if event.shift or event.key == " " { game.stroke(from, to, @tool == :sponge) }
 }
 
+// This is also for when the floor loses the focus, since it then won't hear the key come up.
 pub fn release_key() {
   if @drag is none { game.end_stroke() }
 }
@@ -110,10 +111,10 @@ pub fn let_go() {
   game.end_stroke()
 }
 
-// A button or a key that's let go in another window is never reported.
-task let_go_with_the_focus {
+// A button or a key that's let go in another window, or after the page has gone, is never reported.
+task let_go_on_leaving {
   loop {
-    await Window.wait_for(["blur"])
+    await Window.wait_for(["blur", "pagehide"])
     let_go()
   }
 }

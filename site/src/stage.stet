@@ -27,6 +27,7 @@ pub view Stage() {
       on.pointerleave={hand.leave()}
       on.keydown={hand.press_key(event)}
       on.keyup={hand.release_key()}
+      on.blur={hand.release_key()}
     >
       <svg viewBox="0 0 {floor_width} {floor_width}" aria-hidden="true"><Trunk/></svg>
       <canvas
