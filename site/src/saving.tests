@@ -1,3 +1,4 @@
+import json
 import test_tabs { BrowserTab, css, open_blank_tab, wait }
 import ./courtyard { Courtyard }
 import ./plane { point }
@@ -126,4 +127,25 @@ test "with no room to save, the result is still shown, and stands while the page
   tab.click("Olive subtle")
   tab.click("Fig bold")
   expect tab.texts(css(".falsely-marked dd")) == ["{chalked}"]
+}
+
+// The notebook as a tab saves it, with this chalk on the first floor.
+fn notebook_with(chalked: [Size], is_lifted: Bool) -> Text {
+  yard = Courtyard(Plot {})
+  var notebook = Notebook()
+  _ = notebook.touch(yard, Map.of(chalked, tile => (Int(tile), true)))
+  if is_lifted { notebook.lift(yard) }
+  json.encode(notebook)
+}
+
+test "when two tabs lift at once, the marks on the floor are those of the result that's kept" {
+  set_time_limit(120s)
+  yard = Courtyard(Plot {})
+  tab = open_floor()
+  _ = chalk_to(tab, 10.0)
+  tab.click("Lift the tiles")
+  rival = yard.tiles_along(point(20, 1), point(25, 1))
+  tab.store(:local, "notebook", notebook_with(rival, true))
+  expect tab.texts(css(".falsely-marked dd")) == ["{rival.size}"]
+  expect shows_mark(tab, yard, point(22, 1)) and not shows_mark(tab, yard, point(5, 1))
 }
