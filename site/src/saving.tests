@@ -1,8 +1,11 @@
 import json
-import test_tabs { BrowserTab, css, open_blank_tab, wait }
+import test_tabs { BrowserTab, TestColor, css, open_blank_tab, wait }
 import ./courtyard { Courtyard }
 import ./plane { point }
-import ./player { chalk_count, drag_along, lamp_place, open_floor, point_to, shows_mark }
+import ./player {
+  chalk_count, color_on, crest_of, drag_along, lamp_place, open_floor, point_to, shows_mark,
+  tile_middle,
+}
 
 with test_tabs
 
@@ -148,4 +151,31 @@ test "when two tabs lift at once, the marks on the floor are those of the result
   tab.store(:local, "notebook", notebook_with(rival, true))
   expect tab.texts(css(".falsely-marked dd")) == ["{rival.size}"]
   expect shows_mark(tab, yard, point(22, 1)) and not shows_mark(tab, yard, point(5, 1))
+}
+
+// The page's words, and the colors of its canvases along two branches.
+fn appearance(tab: BrowserTab, yard: Courtyard) -> (List<Text>, List<TestColor>) {
+  wait(1s)
+  canvases = [".marks", ".roots"].filter(canvas => tab.count(css(canvas)) > 0)
+  places = [0, 1].map(branch => tile_middle(yard, crest_of(yard, branch)[6]))
+  colors = canvases.flat_map(canvas => places.map(at => color_on(tab, canvas, at)))
+  (tab.texts(css(".panel")) + tab.texts(css(".excavation li")), colors)
+}
+
+test "however another tab changes the notebook, the page looks as it does after a reload" {
+  set_time_limit(120s)
+  yard = Courtyard(Plot {})
+  tracings = [0, 1].map(branch => {
+    yard.branches[branch].nodes.flat_map(node => yard.tiles_along(node.at, node.at))
+  })
+
+  tab = open_blank_tab()
+  tab.set_reduced_motion(true)
+  tab.store(:local, "notebook", notebook_with(tracings[0], each(false, true)))
+  tab.visit("/")
+  before = appearance(tab, yard)
+  tab.store(:local, "notebook", notebook_with(tracings[1], each(false, true)))
+  after = appearance(tab, yard)
+  tab.reload()
+  expect after != before and after == appearance(tab, yard)
 }
