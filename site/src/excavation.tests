@@ -2,7 +2,9 @@ import test_tabs { BrowserTab, css, wait }
 import ./courtyard { Courtyard, Plot }
 import ./ground { Bed }
 import ./plane { distance, point }
-import ./player { color_on, crest_of, drag_along, in_pixels, lamp_place, trace_and_lift }
+import ./player {
+  color_on, crest_of, drag_along, in_pixels, lamp_place, open_floor, trace_and_lift,
+}
 
 with test_tabs
 
@@ -53,5 +55,14 @@ test "the tiles can be put back while they're still flying, to go over them with
   drag_along(tab, [point(10, 30)])
   expect not tab.is_visible(css(".roots")) and lamp_place(tab) == point(10, 30)
   tab.click("The roots")
+  expect tab.is_visible("too deep")
+}
+
+test "the tiles don't fly up again when another tab saves another floor" {
+  set_time_limit(120s)
+  tab = trace_and_lift([[point(5, 5)]])
+  tab.set_frame_rate(4)
+  wait(5s)
+  open_floor().click("Olive subtle")
   expect tab.is_visible("too deep")
 }
