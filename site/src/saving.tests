@@ -39,6 +39,16 @@ test "the address names the floor, and one that makes no sense opens the latest"
   expect tab.is_visible("Floor 8 · The Whirlpool")
 }
 
+test "a reload stays on its floor, after another tab has gone to a different one" {
+  set_time_limit(120s)
+  (first, second) = (open_floor(), open_floor())
+  chalked = chalk_to(first, 10.0)
+  second.click("Skip this floor")
+  first.reload()
+  expect first.texts(css(".floor-name p")) == ["Floor 1 · The Dolphin"]
+  expect chalk_count(first) == chalked
+}
+
 test "two tabs on different floors each keep their chalk" {
   set_time_limit(120s)
   (first, second) = (open_floor("/?tree=fig&floor=1"), open_floor("/?tree=fig&floor=2"))
