@@ -33,6 +33,13 @@ var history = History<Touches>.new()
 pub live can_undo = @history.can_undo()
 pub live can_redo = @history.can_redo()
 
+// A reload, or a copy of the address, gives the floor that's shown.
+task name_the_floor {
+  restart on @yard.plot
+
+  saving.put_in_address(@yard.plot)
+}
+
 // Chalks or wipes the tiles along a line. Until `end_stroke`, it's all one step to undo.
 pub fn stroke(from: Point, to: Point, is_wiping: Bool) {
   for tile in @yard.tiles_along(from, to) { @under_way[tile] = not is_wiping }

@@ -16,10 +16,9 @@ fn plot_in_address() -> Plot? {
   Plot { tree, number: try FloorNumber.of(try (try router.query("floor")).to_int()) }
 }
 
-pub fn note_visit(plot: Plot) {
-  @slot.change(it => it.latest = plot)
-  router.replace("?tree={plot.tree.name}&floor={plot.number}")
-}
+pub fn put_in_address(plot: Plot) { router.replace("?tree={plot.tree.name}&floor={plot.number}") }
+
+pub fn note_visit(plot: Plot) { @slot.change(it => it.latest = plot) }
 
 // Gives the touches that made a difference.
 pub fn touch(yard: Courtyard, touches: Touches) -> Touches {
