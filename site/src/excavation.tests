@@ -66,3 +66,15 @@ test "the tiles don't fly up again when another tab saves another floor" {
   open_floor().click("Olive subtle")
   expect tab.is_visible("too deep")
 }
+
+test "no label covers another where the branches are crowded" {
+  set_time_limit(120s)
+  tab = open_floor("/?tree=olive&floor=7203")
+  tab.set_reduced_motion(true)
+  for button in ["Lift the tiles", "Lift them"] { tab.click(button) }
+
+  wait(1s)
+  labels = tab.bounding_boxes(css(".excavation li"))
+  expect labels.size == 8
+  for i, label in labels { expect not labels[..i].any(other => other.overlaps(label)) }
+}
