@@ -17,6 +17,11 @@ pub fn crest(yard: Courtyard, finding: Finding) -> Point? {
 
 // Each label goes as near its branch's tip as it can without touching an earlier one.
 pub fn label_places(branches: [Branch]) -> List<Point> {
+  claim result.size == branches.size
+  claim every later in 0..result.size {
+    every earlier in 0..later { are_apart(result[later], result[earlier]) }
+  }
+
   var placed = List<Point>()
   for branch in branches {
     choices =
