@@ -34,7 +34,7 @@ view Labels(report: Report) {
   }
   <ul aria-label="Branches">
     for finding in report.branches {
-      place = @places.get(finding.branch) else continue
+      place = @places[finding.branch]
       <li
         class="branch-{finding.outcome().name}"
         style.left="{percent(place.x)}%"

@@ -78,3 +78,18 @@ test "no label covers another where the branches are crowded" {
   expect labels.size == 8
   for i, label in labels { expect not labels[..i].any(other => other.overlaps(label)) }
 }
+
+test "going from one lifted floor to another with fewer branches shows that floor's labels" {
+  set_time_limit(120s)
+  tab = open_floor()
+  tab.set_reduced_motion(true)
+  for button in ["Lift the tiles", "Lift them", "Cypress faint", "Lift the tiles", "Lift them"] {
+    tab.click(button)
+    wait(1s)
+  }
+
+  expect tab.count(css(".excavation li")) == 10
+  tab.click("Fig bold")
+  wait(1s)
+  expect tab.count(css(".excavation li")) == 6
+}

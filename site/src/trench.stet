@@ -2,7 +2,7 @@
 import ./courtyard { Courtyard }
 import ./findings { Finding }
 import ./ground { Bed }
-import ./plane { Point, floor_width, point }
+import ./plane { Point, distance, floor_width, point }
 import ./roots { Branch }
 
 // Every tile over a root is lifted, and a few beside them to leave room to look.
@@ -15,7 +15,7 @@ pub fn crest(yard: Courtyard, finding: Finding) -> Point? {
   yard.slabs[try yard.ground.beds.find(Bed.root(finding.branch, finding.bulge))].tile.center
 }
 
-// Each label goes as near its branch's tip as it can without touching an earlier one.
+// Each label takes the best place for its branch that doesn't touch an earlier one.
 pub fn label_places(branches: [Branch]) -> List<Point> {
   claim result.size == branches.size
   claim every later in 0..result.size {
@@ -24,13 +24,21 @@ pub fn label_places(branches: [Branch]) -> List<Point> {
 
   var placed = List<Point>()
   for branch in branches {
-    choices =
-      branch.nodes.reversed().map(node => clear_of_edges(node.at + plane.heading(node.angle) * 1.4))
-    place = choices.first_where(at => placed.all(other => are_apart(at, other))) else choices[0]
+    place = places_for(branch).first_where(at => placed.all(other => are_apart(at, other)))
+      else panic("the floor has room for twice as many labels as a tree has branches")
     placed.push(place)
   }
 
   placed
+}
+
+// The best come first: those along the branch from its tip, and then the rest of the floor. That
+// goes outward from the branch's middle, since a crowded tip is close to another branch.
+fn places_for(branch: Branch) -> List<Point> {
+  along = branch.nodes.reversed().map(node => node.at + plane.heading(node.angle) * 1.4)
+  across = floor_width.to_int() else panic("the floor is a few dozen tiles wide")
+  grid = List.filled_by(across * across, i => point(F64(i % across), F64(i / across)))
+  (along + grid.sorted_by(at => distance(at, along[along.size / 2]))).map(clear_of_edges)
 }
 
 fn clear_of_edges(at: Point) -> Point {
