@@ -189,3 +189,18 @@ test "however another tab changes the notebook, the page looks as it does after 
   tab.reload()
   expect after != before and after == appearance(tab, yard)
 }
+
+test "the player is told of a notebook that can't be read, and its text isn't destroyed" {
+  set_time_limit(120s)
+  warning = "Your saved notebook couldn't be read, so it's been set aside for a new one."
+  entry = `{"plot":{"tree":"fig","number":1},"chalked":[7]}`
+  damaged = `{"entries":[` + entry + each("", "," + entry + "]}", `,{"plot":{"tree":"oak"}}]}`)
+  tab = open_blank_tab()
+  tab.store(:local, "notebook", damaged)
+  tab.visit("/")
+  expect tab.is_visible(warning)
+  chalked = chalk_to(tab, 10.0)
+  tab.reload()
+  expect chalk_count(tab) == chalked and not tab.is_visible(warning)
+  expect tab.stored(:local, "notebook.unread") == damaged
+}
