@@ -1,6 +1,7 @@
 // Keeps the notebook in the browser, and the floor's name in the address.
 import router
 import storage
+import widgets/toasts
 import ./chalking { Touches }
 import ./courtyard { Courtyard, FloorNumber, Plot }
 import ./notebook { Notebook }
@@ -8,6 +9,17 @@ import ./roots { Tree }
 
 live slot = storage.slot("notebook", Notebook())
 pub live book = @slot.value
+
+// The slot copies such text to "notebook.unread" before it saves over it.
+task warn_if_unreadable {
+  run while @slot.is_unreadable
+
+  toasts.show(
+    "Your saved notebook couldn't be read, so it's been set aside for a new one.",
+    kind: :warning,
+    duration: 0s,
+  )
+}
 
 pub fn opening_plot() -> Plot { plot_in_address() else @book.latest }
 
