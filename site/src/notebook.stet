@@ -112,7 +112,9 @@ pub fn Notebook.touch(edit self, yard: Courtyard, touches: Touches) -> Touches {
   }
 
   claim @is_lifted(yard.plot) == old @is_lifted(yard.plot)
-  claim every other in old @entries { other.plot == yard.plot or @entries.has(other) }
+  claim every other: Plot {
+    other == yard.plot or @entry(other) == (old self).entry(other)
+  }
 
   if @is_lifted(yard.plot) { return Map() }
   chalk = @chalk_on(yard)
@@ -124,7 +126,10 @@ pub fn Notebook.touch(edit self, yard: Courtyard, touches: Touches) -> Touches {
 pub fn Notebook.lift(edit self, yard: Courtyard) {
   claim @chalk_on(yard) == old @chalk_on(yard)
   claim @outcome_of(yard) == Report(yard, old @chalk_on(yard))
-  claim every other in old @entries { other.plot == yard.plot or @entries.has(other) }
+  claim old @is_lifted(yard.plot) or @entries.has(Entry.lifted(yard, old @chalk_on(yard)))
+  claim every other: Plot {
+    other == yard.plot or @entry(other) == (old self).entry(other)
+  }
 
   chalk = @chalk_on(yard)
   @write(Entry.lifted(yard, chalk))
@@ -144,6 +149,7 @@ pub fn the_first_result_stands(take book: Notebook, yard: Courtyard, later: Entr
 pub fn Notebook.next_after(self, plot: Plot) -> Plot {
   claim result.tree == plot.tree
   claim result == plot or not @is_lifted(result)
+  claim @is_lifted(plot.next()) or result == plot.next()
 
   var next = plot.next()
   while next != plot and @is_lifted(next) { next = next.next() }

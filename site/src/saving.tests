@@ -132,9 +132,10 @@ test "a stroke or a question that's under way in another tab can't replace the f
 test "with no room to save, the result is still shown, and stands while the page is open" {
   set_time_limit(120s)
   tab = open_floor()
-  _ = chalk_to(tab, 10.0)
+  saved = chalk_to(tab, 10.0)
   tab.set_storage_full(true)
   chalked = chalk_to(tab, 20.0)
+  expect chalked > saved
   tab.click("Lift the tiles")
   expect tab.is_visible("Your changes couldn't be saved on this device.")
   tab.click("Olive subtle")

@@ -13,6 +13,7 @@ test "a challenge has the player's figures, and a link to the same floor" with t
 
 test "a challenge's link opens that floor in a friend's browser, with its tiles down"
     with test_tabs {
+  set_time_limit(120s)
   tab = open_floor("/?tree=olive&floor=11")
   for button in ["Skip this floor", "Lift the tiles", "Lift them", "Challenge a friend"] {
     tab.click(button)

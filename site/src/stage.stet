@@ -38,7 +38,11 @@ pub view Stage() {
       ></canvas>
       if game.outcome is some(report) {
         // These draw once, so they start over if another tab's result replaces this one.
-        <canvas key={report.verdicts} class="marks" on.mount={marks.show_verdicts(element, report.verdicts)}></canvas>
+        <canvas
+          key={report.verdicts}
+          class="marks"
+          on.mount={marks.show_verdicts(element, report.verdicts)}
+        ></canvas>
         <Excavation key={report.verdicts} report={report}/>
       } else {
         <canvas class="marks" on.mount={await marks.follow_chalk(element)}></canvas>
