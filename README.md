@@ -11,6 +11,24 @@ tiles to see the root system, the branches that you found and the shallowest bul
 It's written in Stet, and needs Node 22.15 or later to build. Stet's pages are experimental, and
 this one has been tried only in Chromium.
 
+## Open questions for the owner
+
+The claims permit each of these. Results are worked out again from the saved chalk, so changing one
+of the first three would also change results that players already have.
+
+1. **Should a bulge count as noticed if its crest wasn't chalked?** It does now. On fig 1, tracing
+   the outer 65% of the main root gives "2.87 mm", with the ring on a tile that's marked as missed.
+   It could instead need chalk on the crest, or be measured at the highest tile that has chalk.
+2. **Should a scribble find branches?** Chalking all of cypress 3 scores 23, but shows "9 of 9" and
+   the faintest bulge, and the challenge boasts of the branches. They could be withheld when there's
+   more chalk than root.
+3. **Should a branch count if it raises only a tile or two?** On 475 of the 9,999 cypress floors
+   one does. And on cypress 166, tracing only the other branches finds the faintest too. A branch
+   could need more tiles to count.
+4. **Should the good entries of a damaged notebook be kept?** Now one bad entry sets it all aside.
+   The page never writes such an entry.
+5. **Should the floor zoom on a phone?** It doesn't, and a tile there is about 8 pixels wide.
+
 ## How to play
 
 - Choose the **lamp**, the **chalk** or the **sponge**, and drag on the floor. The lamp can be
@@ -43,9 +61,9 @@ The brief left these open, so they were decided here:
   counted. So chalking everything does "find" every branch, and only the score shows it up.
 - A bulge is one branch's, and is measured at its highest tile.
 - A floor can be lifted once, and its first result stands. Any other tab on that floor then shows
-  the same result. The notebook is the only record of this, so a floor can
-  be lifted again if the browser's data is cleared or couldn't be saved. And if two tabs lift it
-  within a few milliseconds, either result may be kept.
+  the same result. The notebook is the only record of this, so a floor can be lifted again if the
+  browser's data is cleared or couldn't be saved. And if two tabs save within a few milliseconds,
+  one's stroke or result may be lost.
 - Two tabs on one floor share its chalk. Undo takes back only the tiles that its own tab changed.
 
 ## What's proved
@@ -56,18 +74,22 @@ draws its results from. No proof covers the drawing itself, or which tiles a str
 - **Tiles.** Each gets the one verdict in the table above. Each of the four counts is the number of
   tiles with that verdict, and the score is exactly the formula.
 - **Deep roots.** A tile can be missed only if a root pushes it by 0.3 mm or more. Every such tile
-  is modeled as at least 0.22 mm up, in cracked grout, and every other as within 0.08 mm of level,
-  in sound grout. The roots that raise nothing never lower the score, or change any branch's result.
+  is modeled with its center at least 0.22 mm up, in cracked grout, and every other with its center
+  within 0.08 mm of level, in sound grout. That a deep root doesn't tilt or shift its tile is only
+  tested. The roots that raise nothing never lower the score, or change any branch's result.
 - **The score.** Chalking every raised tile and no bare one scores 100, and chalking the whole floor
   scores under 50. Chalking more of the roots, or wiping the bare floor, never lowers it.
 - **Branches.** Every branch is reported on, and every raised tile belongs to one. A branch is found
   just when it raises a tile and at least half of those that it raises are chalked. Its bulge is the
   rise of its highest tile, and the found branch with the least bulge is named the shallowest.
 - **The notebook.** It has one entry at most for each floor. Writing to it never changes a result,
-  or another floor's chalk. Lifting a floor gives the report for the chalk that was on it, with the
-  same figures in the notebook, and nothing that's written later changes that report. The page can
-  get a report only from a notebook, and writes to storage only through two functions in
+  or another floor's chalk. Saving a stroke sets the tiles that it touched, and leaves every other
+  as it was. Lifting a floor keeps the chalk that was on it and gives the report for that chalk,
+  with the same figures in the notebook, and nothing that's written later changes that report. The
+  page can get a report only from a notebook, and writes to storage only through three functions in
   saving.stet. That those keep the notebook from one visit to the next is only tested.
+- **Undo.** Reversing a step that's just been made gives the chalk from before it. Keeping the steps
+  in order is only tested.
 
 The proofs start from which branch pushes each tile, and how hard. Working that out from the roots'
 shapes is only tested.
@@ -78,7 +100,9 @@ shapes is only tested.
   under 50 wouldn't follow. Each floor is checked as it's made, and its roots are grown again if it
   fails.
 - A saved notebook that can't be read, or has two entries for a floor, is set aside for an empty
-  one.
+  one, and the player is told. Its text is kept in the browser's storage, as "notebook.unread".
+- Each branch's label has to find a clear place. That the places are then apart is proved, and that
+  the labels fit in them is only tested, at a laptop's size.
 
 ## What's only tested
 
@@ -102,7 +126,7 @@ It's all in site/src, with each file's tests beside it.
 
 | Job | Files |
 |-|-|
-| The rules | ground, scoring, findings, report, notebook |
+| The rules | ground, scoring, findings, report, chalking, notebook |
 | Making a puzzle | courtyard, from scenes, shapes, laying, mosaic, roots, heave and slabs |
 | Lighting each pixel, as Wasm | relief, from surface, paving, earth and lighting |
 | The state | game, moves, hand, lamp, saving |
