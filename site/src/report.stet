@@ -66,7 +66,6 @@ pub proof fn equal_chalk_gives_equal_reports(yard: Courtyard, chalk: Chalk, othe
   claim Report(yard, chalk) == Report(yard, other)
 
   beds = yard.ground.beds
-  prove Report(yard, chalk).tally == Report(yard, other).tally
   prove every branch in 0..yard.branches.size {
     findings.finding(beds, chalk, branch) == findings.finding(beds, other, branch)
   }
