@@ -1,6 +1,8 @@
 // Steps that the page tests share. Places are in the floor's own units.
-import test_tabs { BrowserTab, TestColor, css, open_tab, wait }
+import json
+import test_tabs { BrowserTab, TestColor, css, open_blank_tab, open_tab, wait }
 import ./courtyard { Courtyard }
+import ./ground { Bed }
 import ./plane { Point, distance, floor_width, point }
 
 pub fn open_floor(address: Str = "/") -> BrowserTab {
@@ -73,4 +75,41 @@ pub fn trace_and_lift(paths: [List<Point>]) -> BrowserTab {
 
   tab.click("Lift the tiles")
   tab
+}
+
+// The tiles that have a certain kind of bed, in the order of laying.
+pub fn tiles_where(yard: Courtyard, is_wanted: fn(Bed) -> Bool) -> List<Int> {
+  List.filled_by(yard.slabs.size, tile => tile).filter(tile => is_wanted(yard.ground.beds[tile]))
+}
+
+// Opens the page on a saved notebook. The tiles don't fly, so a lifted floor's labels show at once.
+pub fn open_saved(notebook: Str) -> BrowserTab {
+  tab = open_blank_tab()
+  tab.set_reduced_motion(true)
+  tab.store(:local, "notebook", notebook)
+  tab.visit("/")
+  wait(1s)
+  tab
+}
+
+// Lifts a floor that has chalk on just these tiles, which is finer work than a stroke can do.
+pub fn lift_with(yard: Courtyard, chalked: [Int]) -> BrowserTab {
+  plot = json.encode(yard.plot)
+  entry = `{"plot":` + plot + `,"chalked":[` + chalked.map(it => "{it}").join(",") + "]}"
+  tab = open_saved(`{"latest":` + plot + `,"entries":[` + entry + "]}")
+  tab.click("Lift the tiles")
+  wait(1s)
+  tab
+}
+
+// The score, the branches found and the shallowest bulge.
+pub fn credit(tab: BrowserTab) -> List<Text> {
+  tab.texts(css(".score strong")) + tab.texts(css(".discoveries dd"))
+}
+
+pub fn notebook_rows(tab: BrowserTab) -> List<Text> {
+  tab.click("Notebook")
+  rows = tab.texts(css("tbody tr"))
+  tab.click("Close")
+  rows
 }
