@@ -44,6 +44,23 @@ pub proof fn chalking_everything_is_worse(yard: Courtyard, everything: Chalk, ac
   scoring.an_accurate_tracing_scores_100(yard.ground, accurate)
 }
 
+// Chalk that's mostly on bare floor earns no credit, whatever it happens to cover.
+pub proof fn a_scribble_notices_nothing(yard: Courtyard, chalk: Chalk) {
+  spec beds = yard.ground.beds
+  spec tiles = range_list(0, beds.size)
+
+  require tiles.count(it => chalk.has(it) and beds[it] == :bare)
+    > tiles.count(it => chalk.has(it) and beds[it] != :bare)
+
+  claim Report(yard, chalk).branches_found() == 0
+  claim Report(yard, chalk).shallowest() is none
+}
+
+pub proof fn chalking_everything_finds_no_branch(yard: Courtyard, chalk: Chalk) {
+  require every tile in 0..yard.ground.beds.size { chalk.has(tile) }
+  claim Report(yard, chalk).branches_found() == 0
+}
+
 // Whoever chalks every raised tile is told that they found every branch.
 pub proof fn a_full_tracing_finds_every_branch(yard: Courtyard, chalk: Chalk) {
   require every tile, bed in yard.ground.beds { chalk.has(tile) or not bed.is_raised() }
