@@ -226,6 +226,7 @@ h1 {
 }
 
 .branch-found { color: #8ff0b2; }
+.branch-smudged { color: #b4b9ff; }
 .branch-missed { color: #ffd23f; }
 .branch-too_deep { color: var(--dim); }
 

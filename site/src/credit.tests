@@ -1,9 +1,16 @@
 // What the page credits a player with, for chalk that's chosen tile by tile.
 import test_tabs { css }
 import ./courtyard { Courtyard, Plot }
-import ./player { credit, lift_with, notebook_rows, tiles_where }
+import ./ground { Bed }
+import ./player { color_on, credit, crest_of, lift_with, notebook_rows, tiles_where }
 
 with test_tabs
+
+fn bare_tiles(yard: Courtyard, count: Size) -> List<Int> {
+  tiles_where(yard, bed => bed == :bare)[..count]
+}
+
+fn is_over_main_root(bed: Bed) -> Bool { bed is :root(0, _) and bed.is_raised() }
 
 test "chalking everything finds no branch, on the page, in the notebook or in a challenge" {
   set_time_limit(120s)
@@ -17,4 +24,37 @@ test "chalking everything finds no branch, on the page, in the notebook or in a 
   expect notebook_rows(tab) == ["Cypress 3 23 0 of 9"]
   tab.click("Challenge a friend")
   expect (tab.copied() else "").starts_with("I found 0 of 9 branches")
+}
+
+test "it takes more false marks than found tiles to make a scribble" {
+  set_time_limit(120s)
+  yard = Courtyard(Plot {})
+  raised = tiles_where(yard, bed => bed.is_raised())
+  expect raised.size == 206
+  is_scribble = each(false, true)
+  tab = lift_with(yard, raised + bare_tiles(yard, if is_scribble { 207 } else { 206 }))
+  expect credit(tab)
+    == if is_scribble { ["49", "0 of 5", "None"] } else { ["50", "5 of 5", "1.06 mm"] }
+  expect tab.is_visible("More chalk than root") == is_scribble
+}
+
+test "chalk over a root that's too deep can save a tracing from being a scribble" {
+  set_time_limit(120s)
+  yard = Courtyard(Plot {})
+  raised = tiles_where(yard, bed => bed.is_raised())
+  deep = tiles_where(yard, bed => bed.has_root() and not bed.is_raised())
+  tab = lift_with(yard, raised + bare_tiles(yard, 207) + [deep[0]])
+  expect credit(tab) == ["50", "5 of 5", "1.06 mm"]
+}
+
+test "a scribble smudges only the branches that it covers, and those are drawn in blue" {
+  set_time_limit(120s)
+  yard = Courtyard(Plot {})
+  main_root = tiles_where(yard, is_over_main_root)
+  tab = lift_with(yard, main_root + bare_tiles(yard, 98))
+  expect main_root.size == 97 and credit(tab) == ["31", "0 of 5", "None"]
+  expect tab.texts(css(".excavation li"))
+    == ["smudged", "missed", "missed", "missed", "missed", "too deep"]
+  smudged = color_on(tab, ".roots", crest_of(yard, 0)[8])
+  expect smudged.b > max(smudged.r, smudged.g) + 30
 }

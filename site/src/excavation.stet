@@ -18,7 +18,8 @@ pub view Excavation(report: Report) {
       role="img"
       aria-label="The roots, uncovered"
       on.mount={
-        await lifting.uncover(element, copy game.yard, copy report.branches)
+        outcomes = report.branches.map(it => it.outcome(report.tally))
+        await lifting.uncover(element, copy game.yard, outcomes)
         @is_uncovered = true
       }
     ></canvas>
@@ -35,13 +36,15 @@ view Labels(report: Report) {
   <ul aria-label="Branches">
     for finding in report.branches {
       place = @places[finding.branch]
+      outcome = finding.outcome(report.tally)
       <li
-        class="branch-{finding.outcome().name}"
+        class="branch-{outcome.name}"
         style.left="{percent(place.x)}%"
         style.top="{percent(place.y)}%"
       >
-        match finding.outcome() {
+        match outcome {
           :found => "✓ {in_millimeters(finding.bulge)}"
+          :smudged => "smudged"
           :missed => "missed"
           :too_deep => "too deep"
         }

@@ -1,19 +1,23 @@
 // What became of each branch of the root, and the shallowest bulge that the player noticed.
 import ./ground { Bed }
-import ./scoring { Chalk }
+import ./scoring { Chalk, Tally }
 
-pub type Outcome = found | missed | too_deep
+pub type Outcome = found | smudged | missed | too_deep
 
 // `raised` counts the tiles that a branch raises, and `chalked` those of them that have chalk.
 // `bulge` is the rise of the highest one, in micrometers.
 pub data Finding { key branch: Size, raised: Size, chalked: Size, bulge: Size }
 
-// A branch is found once half of the tiles that it raises are chalked.
-pub fn Finding.outcome(self) -> Outcome {
+// A branch is found once half of the tiles that it raises are chalked, unless the whole tracing,
+// which `tally` counts, is a scribble.
+pub fn Finding.outcome(self, tally: Tally) -> Outcome {
   claim (result == :too_deep) == (@raised == 0)
   claim (result == :missed) == (@chalked < @raised - @chalked)
+  claim (result == :smudged) == (0 < @raised <= 2 * @chalked and tally.falsely_marked > tally.found)
 
-  if @raised == 0 { :too_deep } else if 2 * @chalked >= @raised { :found } else { :missed }
+  if @raised == 0 { return :too_deep }
+  if 2 * @chalked < @raised { return :missed }
+  if tally.is_scribble() { :smudged } else { :found }
 }
 
 fn is_raised_by(bed: Bed, branch: Size) -> Bool {
@@ -41,12 +45,12 @@ pub fn finding(beds: [Bed], chalk: Chalk, branch: Size) -> Finding {
   }
 
   // Nobody is told that they missed a branch, unless they left a tile of it that had moved.
-  claim if result.outcome() == :missed {
+  claim if any tally: Tally { result.outcome(tally) == :missed } {
     any tile, bed in beds { rise_from(branch, bed) > 0 and not chalk.has(tile) }
   }
 
   // Nor are they praised for one that they never touched.
-  claim if result.outcome() == :found {
+  claim if any tally: Tally { result.outcome(tally) == :found } {
     any tile, bed in beds { rise_from(branch, bed) > 0 and chalk.has(tile) }
   }
 
@@ -61,8 +65,9 @@ pub fn finding(beds: [Bed], chalk: Chalk, branch: Size) -> Finding {
   Finding { branch, raised, chalked, bulge }
 }
 
-// A root that raises nothing has no say in what becomes of any branch.
-pub proof fn hidden_roots_change_no_finding(
+// Chalk over a root that raises nothing can save a tracing from being a scribble. Such a root has
+// no other say in what becomes of any branch.
+pub proof fn hidden_roots_never_count_against_a_branch(
   beds: [Bed],
   without_hidden: [Bed],
   chalk: Chalk,
@@ -73,17 +78,26 @@ pub proof fn hidden_roots_change_no_finding(
     without_hidden[tile] == if bed.is_raised() { bed } else { Bed.bare }
   }
 
-  claim finding(beds, chalk, branch) == finding(without_hidden, chalk, branch)
+  spec measured = finding(beds, chalk, branch)
+  claim measured == finding(without_hidden, chalk, branch)
+
+  spec better = scoring.tally(scoring.verdicts(beds, chalk))
+  spec worse = scoring.tally(scoring.verdicts(without_hidden, chalk))
+  claim measured.outcome(better) == measured.outcome(worse)
+    or (measured.outcome(better) == :found and measured.outcome(worse) == :smudged)
+
+  prove better.found >= worse.found
+  prove better.falsely_marked <= worse.falsely_marked
 }
 
 // A bulge is measured at its crest. Otherwise the low tiles along the flank of a thick root would
 // pass for a faint discovery.
-pub fn shallowest(findings: [Finding]) -> Finding? {
-  claim (result is none) == every other in findings { other.outcome() != :found }
-  claim if result is some(least) { findings.has(least) and least.outcome() == :found }
+pub fn shallowest(findings: [Finding], tally: Tally) -> Finding? {
+  claim (result is none) == every other in findings { other.outcome(tally) != :found }
+  claim if result is some(least) { findings.has(least) and least.outcome(tally) == :found }
   claim if result is some(least) {
-    every other in findings { other.outcome() != :found or least.bulge <= other.bulge }
+    every other in findings { other.outcome(tally) != :found or least.bulge <= other.bulge }
   }
 
-  findings.filter(it => it.outcome() == :found).min_by(it => it.bulge)
+  findings.filter(it => it.outcome(tally) == :found).min_by(it => it.bulge)
 }

@@ -4,6 +4,9 @@ const beds: List<Bed> = [
   :root(2, 250),
 ]
 
+const careful = Tally { found: 2, missed: 3, falsely_marked: 2, left_alone: 1 }
+const scribble = Tally { ..careful, falsely_marked: 3 }
+
 fn survey(chalked: [Int]) -> List<Finding> {
   List.filled_by(3, branch => finding(beds, Set.of(chalked), branch))
 }
@@ -13,12 +16,17 @@ test "a branch is judged only by the tiles that it raises" {
 }
 
 test "half of a branch is enough, and one that raises nothing is never missed" {
-  expect survey([1, 3]).map(it => it.outcome()) == [:found, :missed, :too_deep]
-  expect survey([3, 5, 7]).map(it => it.outcome()) == [:missed, :found, :too_deep]
+  expect survey([1, 3]).map(it => it.outcome(careful)) == [:found, :missed, :too_deep]
+  expect survey([3, 5, 7]).map(it => it.outcome(careful)) == [:missed, :found, :too_deep]
+}
+
+test "a scribble smudges the branches that it would have found, and notices no bulge" {
+  expect survey([1, 3]).map(it => it.outcome(scribble)) == [:smudged, :missed, :too_deep]
+  expect shallowest(survey([1, 3]), scribble) is none
 }
 
 test "the shallowest bulge is the lowest crest among the branches that were found" {
-  expect shallowest(survey([0, 1, 5]))?.bulge == 2500
-  expect shallowest(survey([0, 1, 3, 5]))?.bulge == 900
-  expect shallowest(survey([2, 7])) is none
+  expect shallowest(survey([0, 1, 5]), careful)?.bulge == 2500
+  expect shallowest(survey([0, 1, 3, 5]), careful)?.bulge == 900
+  expect shallowest(survey([2, 7]), careful) is none
 }

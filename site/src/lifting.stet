@@ -2,7 +2,7 @@
 import browser
 import shading { Rgb, rgb }
 import ./courtyard { Courtyard }
-import ./findings { Finding, Outcome }
+import ./findings { Outcome }
 import ./lighting { daylight }
 import ./mosaic { Tile }
 import ./pens { Pen }
@@ -20,15 +20,16 @@ data Flight { tile: Tile, starts: F64, spin: F64 }
 
 table bark(outcome: Outcome) -> Rgb {
   :found    => rgb(0.78, 0.52, 0.24)
+  :smudged  => rgb(0.2, 0.2, 0.62)
   :missed   => rgb(0.4, 0.11, 0.04)
   :too_deep => rgb(0.34, 0.3, 0.26)
 }
 
-pub fn uncover(canvas: HTMLCanvasElement, yard: Courtyard, found: [Finding]) {
+pub fn uncover(canvas: HTMLCanvasElement, yard: Courtyard, outcomes: [Outcome]) {
   side = pens.fitting_side(canvas)
   pen = pens.prepare(canvas, side) else return
   lifted = trench.lifted_tiles(yard)
-  barks = found.map(it => bark(it.outcome()))
+  barks = outcomes.map(bark)
   whole = by_day(pen, relief.of_floor(yard.slabs, side), side) else return
   dug = by_day(pen, relief.of_trench(yard.slabs, lifted, yard.branches, barks, side), side)
     else return

@@ -59,11 +59,27 @@ pub proof fn a_scribble_notices_nothing(yard: Courtyard, chalk: Chalk) {
 pub proof fn chalking_everything_finds_no_branch(yard: Courtyard, chalk: Chalk) {
   require every tile in 0..yard.ground.beds.size { chalk.has(tile) }
   claim Report(yard, chalk).branches_found() == 0
+
+  beds = yard.ground.beds
+  judged = scoring.verdicts(beds, chalk)
+  prove judged.count_of(:found) == beds.count(bed => bed.has_root())
+  prove judged.count_of(:missed) == 0 and judged.count_of(:left_alone) == 0
+  prove Report(yard, chalk).tally == scoring.tally(judged)
 }
 
-// Whoever chalks every raised tile is told that they found every branch.
+// Whoever chalks every raised tile and no bare one is told that they found every branch.
+pub proof fn an_accurate_tracing_finds_every_branch(yard: Courtyard, chalk: Chalk) {
+  require every tile, bed in yard.ground.beds {
+    if chalk.has(tile) { bed.has_root() } else { not bed.is_raised() }
+  }
+
+  claim Report(yard, chalk).branches_found() == Report(yard, chalk).branches_showing()
+}
+
+// Nor do stray marks cost them a branch, until those outnumber the tiles that they found.
 pub proof fn a_full_tracing_finds_every_branch(yard: Courtyard, chalk: Chalk) {
   require every tile, bed in yard.ground.beds { chalk.has(tile) or not bed.is_raised() }
+  require Report(yard, chalk).tally.falsely_marked <= Report(yard, chalk).tally.found
 
   claim Report(yard, chalk).branches_found() == Report(yard, chalk).branches_showing()
 }
@@ -89,30 +105,31 @@ pub proof fn equal_chalk_gives_equal_reports(yard: Courtyard, chalk: Chalk, othe
 }
 
 pub fn Report.branches_found(self) -> Size {
-  claim result == @branches.count(it => it.raised > 0 and 2 * it.chalked >= it.raised)
+  spec covered = @branches.count(it => it.raised > 0 and 2 * it.chalked >= it.raised)
+  claim result == if @tally.falsely_marked > @tally.found { 0 } else { covered }
 
-  @branches.count(it => it.outcome() == :found)
+  @branches.count(it => it.outcome(@tally) == :found)
 }
 
 pub fn Report.branches_showing(self) -> Size {
   claim result == @branches.count(it => it.raised > 0)
 
-  @branches.count(it => it.outcome() != :too_deep)
+  @branches.count(it => it.outcome(@tally) != :too_deep)
 }
 
 pub fn Report.shallowest(self) -> Finding? {
   claim (result is none) == (@branches_found() == 0)
   claim if result is some(least) {
-    @branches.has(least)
-      and least.outcome() == :found
-      and every other in @branches { other.outcome() != :found or least.bulge <= other.bulge }
+    @branches.has(least) and least.outcome(@tally) == :found and every other in @branches {
+      other.outcome(@tally) != :found or least.bulge <= other.bulge
+    }
   }
 
-  findings.shallowest(@branches)
+  findings.shallowest(@branches, @tally)
 }
 
 pub fn Report.remark(self) -> Str {
-  if @tally.falsely_marked > @tally.found { "More chalk than root" } else { praise(@tally.score()) }
+  if @tally.is_scribble() { "More chalk than root" } else { praise(@tally.score()) }
 }
 
 table praise(score: Int) -> Str {

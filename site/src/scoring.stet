@@ -46,6 +46,9 @@ pub fn tally(judged: [Verdict]) -> Tally {
   }
 }
 
+// A scribble has more chalk on bare floor than over roots, however deep those are.
+pub fn Tally.is_scribble(self) -> Bool { @falsely_marked > @found }
+
 pub type Score = Int where 0 <= it <= 100
 
 // The found tiles as a share of those that were found, missed or falsely marked, rounded down.
