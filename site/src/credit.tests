@@ -2,7 +2,7 @@
 import test_tabs { css }
 import ./courtyard { Courtyard, Plot }
 import ./ground { Bed }
-import ./player { color_on, credit, crest_of, lift_with, notebook_rows, tiles_where }
+import ./player { color_on, credit, crest_of, lift_with, notebook_rows, ringed_tiles, tiles_where }
 
 with test_tabs
 
@@ -57,4 +57,17 @@ test "a scribble smudges only the branches that it covers, and those are drawn i
     == ["smudged", "missed", "missed", "missed", "missed", "too deep"]
   smudged = color_on(tab, ".roots", crest_of(yard, 0)[8])
   expect smudged.b > max(smudged.r, smudged.g) + 30
+}
+
+test "a branch whose crest was missed is credited with the highest tile that has chalk" {
+  set_time_limit(120s)
+  yard = Courtyard(Plot {})
+  lower = tiles_where(yard, bed => is_over_main_root(bed) and bed.rise() < 2500)
+  tab = lift_with(yard, lower)
+  expect lower.size == 83 and credit(tab) == ["40", "1 of 5", "2.49 mm"]
+  expect tab.texts(css(".excavation li"))[0] == "✓ 2.49 mm"
+  expect ringed_tiles(tab, yard) == [1310]
+  expect notebook_rows(tab) == ["Fig 1 40 1 of 5 2.49 mm"]
+  tick = color_on(tab, ".marks", yard.slabs[1310].tile.center)
+  expect tick.r < 150 < tick.g
 }

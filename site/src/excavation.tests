@@ -1,18 +1,15 @@
 import test_tabs { BrowserTab, css, wait }
 import ./courtyard { Courtyard, Plot }
 import ./ground { Bed }
-import ./plane { distance, point }
+import ./plane { point }
 import ./player {
-  color_on, crest_of, drag_along, in_pixels, lamp_place, open_floor, trace_and_lift,
+  color_on, crest_of, drag_along, lamp_place, open_floor, ringed_tiles, trace_and_lift,
 }
 
 with test_tabs
 
 fn is_ringed(tab: BrowserTab, yard: Courtyard, bed: Bed) -> Bool {
-  center = yard.slabs[yard.ground.beds.find(bed) else panic("no tile has that bed")].tile.center
-  (ring, floor) = (tab.bounding_box(css(".excavation .ring")), tab.bounding_box(css(".floor")))
-  middle = point(ring.x + ring.width / 2.0 - floor.x, ring.y + ring.height / 2.0 - floor.y)
-  distance(middle, in_pixels(tab, center)) < 1.0
+  ringed_tiles(tab, yard) == [yard.ground.beds.find(bed) else panic("no tile has that bed")]
 }
 
 test "the roots are drawn where they grew, pale if they were found and red if they were missed" {

@@ -113,3 +113,14 @@ pub fn notebook_rows(tab: BrowserTab) -> List<Text> {
   tab.click("Close")
   rows
 }
+
+// For each ring, the tile whose middle is within a pixel of the ring's.
+pub fn ringed_tiles(tab: BrowserTab, yard: Courtyard) -> List<Int> {
+  floor = tab.bounding_box(css(".floor"))
+  scale = floor.width / floor_width
+  tab.bounding_boxes(css(".excavation .ring")).map(ring => {
+    middle = point(ring.x + ring.width / 2.0 - floor.x, ring.y + ring.height / 2.0 - floor.y)
+    yard.slabs.find_where(slab => distance(middle, slab.tile.center * scale) < 1.0)
+      else panic("a ring is on no tile's middle")
+  })
+}
