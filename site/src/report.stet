@@ -1,6 +1,7 @@
 // All that the player learns by lifting the tiles.
 import ./courtyard { Courtyard }
 import ./findings { Finding }
+import ./ground { Bed }
 import ./scoring { Chalk, Tally, Verdict }
 
 pub type Report {
@@ -82,6 +83,18 @@ pub proof fn a_full_tracing_finds_every_branch(yard: Courtyard, chalk: Chalk) {
   require Report(yard, chalk).tally.falsely_marked <= Report(yard, chalk).tally.found
 
   claim Report(yard, chalk).branches_found() == Report(yard, chalk).branches_showing()
+}
+
+// Nobody is credited with a bulge that they didn't chalk.
+pub proof fn every_bulge_was_chalked(yard: Courtyard, chalk: Chalk) {
+  spec judged = Report(yard, chalk)
+  claim every branch, it in judged.branches {
+    if it.outcome(judged.tally) == :found {
+      any tile, bed in yard.ground.beds {
+        chalk.has(tile) and bed.is_raised() and bed == Bed.root(branch, it.bulge)
+      }
+    }
+  }
 }
 
 // No tile that can be missed belongs to a branch that's left out, or is called too deep.
