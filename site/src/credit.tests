@@ -71,3 +71,28 @@ test "a branch whose crest was missed is credited with the highest tile that has
   tick = color_on(tab, ".marks", yard.slabs[1310].tile.center)
   expect tick.r < 150 < tick.g
 }
+
+test "the shallowest bulge and its ring follow the chalk down the faintest branch" {
+  set_time_limit(120s)
+  yard = Courtyard(Plot {})
+  raised = tiles_where(yard, bed => bed.is_raised())
+  has_crest = each(false, true)
+  tab = lift_with(yard, raised.filter(tile => has_crest or tile is not 1087 | 1119))
+  expect credit(tab)
+    == if has_crest { ["100", "5 of 5", "1.06 mm"] } else { ["99", "5 of 5", "0.97 mm"] }
+  expect ringed_tiles(tab, yard) == [if has_crest { 1087 } else { 1018 }]
+}
+
+test "the lower of a branch's two tiles finds it, and is its bulge" {
+  set_time_limit(120s)
+  tab = lift_with(Courtyard(Plot { tree: :cypress, number: 2 }), [1223])
+  expect credit(tab) == ["0", "1 of 9", "0.37 mm"]
+}
+
+test "the ring passes over an earlier tile that's just as high, if that one has no chalk" {
+  set_time_limit(120s)
+  yard = Courtyard(Plot { tree: :cypress, number: 1 })
+  expect yard.ground.beds[430] == yard.ground.beds[1054]
+  tab = lift_with(yard, tiles_where(yard, bed => bed is :root(6, _)).filter(tile => tile != 430))
+  expect ringed_tiles(tab, yard) == [1054]
+}

@@ -30,7 +30,7 @@ pub view Excavation(report: Report) {
 view Labels(report: Report) {
   live places = trench.label_places(game.yard.branches)
 
-  if report.shallowest() is some(least) and trench.crest(game.yard, least) is some(at) {
+  if report.shallowest() is some(least) and trench.ring_place(game.yard, least) is some(at) {
     <span class="ring" style.left="{percent(at.x)}%" style.top="{percent(at.y)}%"></span>
   }
   <ul aria-label="Branches">

@@ -5,8 +5,8 @@ import ./scoring { Chalk, Tally }
 pub type Outcome = found | smudged | missed | too_deep
 
 // `raised` counts the tiles that a branch raises, and `chalked` those of them that have chalk.
-// `bulge` is the rise of the highest one, in micrometers.
-pub data Finding { key branch: Size, raised: Size, chalked: Size, bulge: Size }
+// `peak` is the highest one that has chalk, and `bulge` is its rise in micrometers.
+pub data Finding { key branch: Size, raised: Size, chalked: Size, peak: Size?, bulge: Size }
 
 // A branch is found once half of the tiles that it raises are chalked, unless the whole tracing,
 // which `tally` counts, is a scribble.
@@ -36,12 +36,22 @@ pub fn finding(beds: [Bed], chalk: Chalk, branch: Size) -> Finding {
   claim result.raised == tiles.count(it => rise_from(branch, beds[it]) > 0)
   claim result.chalked == tiles.count(it => rise_from(branch, beds[it]) > 0 and chalk.has(it))
 
-  // The bulge is the rise of one of the branch's tiles, and none of them is higher.
-  claim every bed in beds { rise_from(branch, bed) <= result.bulge }
-  claim if result.raised == 0 {
-    result.bulge == 0
+  // The peak is one of the branch's chalked tiles. None is higher, and no earlier one is as high.
+  claim (result.peak is none) == (result.chalked == 0)
+  claim if result.peak is some(peak) {
+    chalk.has(peak) and result.bulge >= 300 and beds.get(peak) == Bed.root(branch, result.bulge)
   } else {
-    result.bulge >= 300 and beds.has(Bed.root(branch, result.bulge))
+    result.bulge == 0
+  }
+
+  claim every tile, bed in beds {
+    not chalk.has(tile) or rise_from(branch, bed) <= result.bulge
+  }
+
+  claim if result.peak is some(peak) {
+    every tile in 0..peak {
+      not chalk.has(tile) or rise_from(branch, beds[tile]) < result.bulge
+    }
   }
 
   // Nobody is told that they missed a branch, unless they left a tile of it that had moved.
@@ -54,15 +64,16 @@ pub fn finding(beds: [Bed], chalk: Chalk, branch: Size) -> Finding {
     any tile, bed in beds { rise_from(branch, bed) > 0 and chalk.has(tile) }
   }
 
-  var raised = 0, chalked = 0, bulge = 0
+  var raised = 0, chalked = 0, peak: Size? = none, bulge = 0
   for tile, bed in beds {
     if not is_raised_by(bed, branch) { continue }
     raised += 1
-    if chalk.has(tile) { chalked += 1 }
-    bulge = max(bulge, bed.rise())
+    if not chalk.has(tile) { continue }
+    chalked += 1
+    if bed.rise() > bulge { (peak, bulge) = (tile, bed.rise()) }
   }
 
-  Finding { branch, raised, chalked, bulge }
+  Finding { branch, raised, chalked, peak, bulge }
 }
 
 // Chalk over a root that raises nothing can save a tracing from being a scribble. Such a root has
@@ -90,14 +101,16 @@ pub proof fn hidden_roots_never_count_against_a_branch(
   prove better.falsely_marked <= worse.falsely_marked
 }
 
-// A bulge is measured at its crest. Otherwise the low tiles along the flank of a thick root would
-// pass for a faint discovery.
+// A bulge is measured at its highest chalked tile. Otherwise the low tiles along the flank of a
+// thick root would pass for a faint discovery. A tie goes to the earliest branch.
 pub fn shallowest(findings: [Finding], tally: Tally) -> Finding? {
   claim (result is none) == every other in findings { other.outcome(tally) != :found }
   claim if result is some(least) { findings.has(least) and least.outcome(tally) == :found }
   claim if result is some(least) {
-    every other in findings { other.outcome(tally) != :found or least.bulge <= other.bulge }
+    every other in findings {
+      other.outcome(tally) != :found or (least.bulge, least.branch) <= (other.bulge, other.branch)
+    }
   }
 
-  findings.filter(it => it.outcome(tally) == :found).min_by(it => it.bulge)
+  findings.filter(it => it.outcome(tally) == :found).min_by(it => (it.bulge, it.branch))
 }

@@ -12,7 +12,7 @@ fn survey(chalked: [Int]) -> List<Finding> {
 }
 
 test "a branch is judged only by the tiles that it raises" {
-  expect survey([3, 6])[1] == Finding { branch: 1, raised: 3, chalked: 1, bulge: 900 }
+  expect survey([3, 6])[1] == Finding { branch: 1, raised: 3, chalked: 1, peak: 3, bulge: 700 }
 }
 
 test "half of a branch is enough, and one that raises nothing is never missed" {
@@ -25,8 +25,17 @@ test "a scribble smudges the branches that it would have found, and notices no b
   expect shallowest(survey([1, 3]), scribble) is none
 }
 
-test "the shallowest bulge is the lowest crest among the branches that were found" {
+test "the shallowest bulge is the least of the found branches' highest chalked tiles" {
   expect shallowest(survey([0, 1, 5]), careful)?.bulge == 2500
-  expect shallowest(survey([0, 1, 3, 5]), careful)?.bulge == 900
+  expect shallowest(survey([0, 1, 3, 5]), careful)?.bulge == 700
+  expect shallowest(survey([0, 1, 3, 4]), careful)?.bulge == 900
+  expect shallowest(survey([1, 3, 4]), careful)?.bulge == 310
   expect shallowest(survey([2, 7]), careful) is none
+}
+
+test "a tie goes to the earliest branch, and then to its earliest tile that has chalk" {
+  level: List<Bed> = [:root(1, 500), :root(0, 500), :root(0, 500), :root(0, 500)]
+  tied = List.filled_by(2, branch => finding(level, Set.of([3, 2, 0]), branch))
+  expect shallowest(tied, careful)
+    == Finding { branch: 0, raised: 3, chalked: 2, peak: 2, bulge: 500 }
 }

@@ -85,14 +85,16 @@ pub proof fn a_full_tracing_finds_every_branch(yard: Courtyard, chalk: Chalk) {
   claim Report(yard, chalk).branches_found() == Report(yard, chalk).branches_showing()
 }
 
-// Nobody is credited with a bulge that they didn't chalk.
+// Nobody is credited with a bulge that they didn't chalk, or shown a ring on a missed tile.
 pub proof fn every_bulge_was_chalked(yard: Courtyard, chalk: Chalk) {
   spec judged = Report(yard, chalk)
   claim every branch, it in judged.branches {
     if it.outcome(judged.tally) == :found {
-      any tile, bed in yard.ground.beds {
-        chalk.has(tile) and bed.is_raised() and bed == Bed.root(branch, it.bulge)
-      }
+      it.peak is some(tile)
+        and judged.verdicts[tile] == :found
+        and chalk.has(tile)
+        and yard.ground.beds[tile].is_raised()
+        and yard.ground.beds[tile] == Bed.root(branch, it.bulge)
     }
   }
 }
@@ -134,7 +136,7 @@ pub fn Report.shallowest(self) -> Finding? {
   claim (result is none) == (@branches_found() == 0)
   claim if result is some(least) {
     @branches.has(least) and least.outcome(@tally) == :found and every other in @branches {
-      other.outcome(@tally) != :found or least.bulge <= other.bulge
+      other.outcome(@tally) != :found or (least.bulge, least.branch) <= (other.bulge, other.branch)
     }
   }
 

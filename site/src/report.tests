@@ -57,7 +57,7 @@ test "a patchy tracing earns the branches, the bulges and the ring that a plain 
     expect judged.branches_found() == expected.bulges.size
     for (rise, branch, _) in expected.bulges { expect judged.branches[branch].bulge == rise }
 
-    shown = judged.shallowest().map(it => (Int(it.bulge), trench.crest(yard, it)))
+    shown = judged.shallowest().map(it => (Int(it.bulge), trench.ring_place(yard, it)))
     expect shown
       == expected.bulges.min().map(((rise, _, tile)) => (rise, some(yard.slabs[tile].tile.center)))
   }

@@ -1,7 +1,6 @@
 // Which tiles come up, and where each branch's label goes.
 import ./courtyard { Courtyard }
 import ./findings { Finding }
-import ./ground { Bed }
 import ./plane { Point, distance, floor_width, point }
 import ./roots { Branch }
 
@@ -10,9 +9,9 @@ pub fn lifted_tiles(yard: Courtyard) -> List<Bool> {
   yard.slabs.map(slab => roots.is_near(yard.branches, slab.tile.center, 1.6))
 }
 
-// The middle of the tile that a branch raises the most.
-pub fn crest(yard: Courtyard, finding: Finding) -> Point? {
-  yard.slabs[try yard.ground.beds.find(Bed.root(finding.branch, finding.bulge))].tile.center
+// The middle of the tile where a branch's bulge was measured.
+pub fn ring_place(yard: Courtyard, finding: Finding) -> Point? {
+  yard.slabs[try finding.peak].tile.center
 }
 
 // Each label takes the best place for its branch that doesn't touch an earlier one.
