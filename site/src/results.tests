@@ -1,7 +1,9 @@
 import test_tabs { css }
 import ./courtyard { Courtyard, Plot }
 import ./plane { Point, distance_to_segment, point }
-import ./player { color_on, crest_of, drag_along, open_floor, point_to, shows_mark, trace_and_lift }
+import ./player {
+  color_on, crest_of, drag_along, lift_with, open_floor, point_to, shows_mark, trace_and_lift,
+}
 
 with test_tabs
 
@@ -100,4 +102,13 @@ test "once the tiles are up, no stroke changes the result, even one that was und
   tab.click("Your tracing")
   drag_along(tab, [point(5, 20), point(30, 20)])
   expect counts.size == 4 and tab.texts(css(".tally dd")) == counts
+}
+
+test "the legend explains each look that a branch can have" {
+  set_time_limit(120s)
+  tab = lift_with(Courtyard(Plot {}), [0])
+  legend = tab.texts(css(".small-print"))[0]
+  for look in ["Pale: found", "Violet: smudged", "Copper: missed", "Gray: too deep"] {
+    expect legend.contains(look)
+  }
 }
