@@ -226,7 +226,7 @@ h1 {
 }
 
 .branch-found { color: #8ff0b2; }
-.branch-smudged { color: #b4b9ff; }
+.branch-smudged { color: #cdb4ff; }
 .branch-missed { color: #ffd23f; }
 .branch-too_deep { color: var(--dim); }
 
@@ -260,6 +260,8 @@ h1 {
 @media (max-height: 44rem) {
   .panel { gap: 0.6rem; padding-bottom: 0.5rem; }
   .signs { order: 1; padding-top: 0.3rem; border: 0; }
+  .tally div { padding-block: 0.1rem; }
+  .small-print { line-height: 1.25; }
 }
 
 /* On a phone or an upright tablet, the words go above and below the floor. */

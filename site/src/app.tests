@@ -1,5 +1,6 @@
 import test_tabs { css }
-import ./player { open_floor }
+import ./courtyard { Courtyard, Plot }
+import ./player { lift_with, open_floor }
 
 with test_tabs
 
@@ -10,6 +11,16 @@ test "the floor and the main button fit a phone and a short laptop screen" {
   (floor, button) = (tab.bounding_box(css(".floor")), tab.bounding_box("Lift the tiles"))
   expect not tab.overflows_horizontally(css("html")) and floor.width.is_near(floor.height, 1.0)
   expect button.y + button.height <= F64(height) and not button.overlaps(floor)
+}
+
+test "the legend leaves room for the main button on a laptop screen" {
+  set_time_limit(120s)
+  tab = lift_with(Courtyard(Plot {}), [0])
+  for height in [620, 720] {
+    tab.resize(1280, height)
+    button = tab.bounding_box("Next floor")
+    expect button.y + button.height <= F64(height)
+  }
 }
 
 test "clicking about at random breaks nothing" {

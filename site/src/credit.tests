@@ -47,7 +47,7 @@ test "chalk over a root that's too deep can save a tracing from being a scribble
   expect credit(tab) == ["50", "5 of 5", "1.06 mm"]
 }
 
-test "a scribble smudges only the branches that it covers, and those are drawn in blue" {
+test "a scribble smudges only the branches that it covers, and those are drawn in violet" {
   set_time_limit(120s)
   yard = Courtyard(Plot {})
   main_root = tiles_where(yard, is_over_main_root)
@@ -56,7 +56,7 @@ test "a scribble smudges only the branches that it covers, and those are drawn i
   expect tab.texts(css(".excavation li"))
     == ["smudged", "missed", "missed", "missed", "missed", "too deep"]
   smudged = color_on(tab, ".roots", crest_of(yard, 0)[8])
-  expect smudged.b > max(smudged.r, smudged.g) + 30
+  expect smudged.b > smudged.r + 30 and smudged.r > smudged.g
 }
 
 test "a branch whose crest was missed is credited with the highest tile that has chalk" {

@@ -20,7 +20,7 @@ data Flight { tile: Tile, starts: F64, spin: F64 }
 
 table bark(outcome: Outcome) -> Rgb {
   :found    => rgb(0.78, 0.52, 0.24)
-  :smudged  => rgb(0.2, 0.2, 0.62)
+  :smudged  => rgb(0.15, 0.07, 0.36)
   :missed   => rgb(0.4, 0.11, 0.04)
   :too_deep => rgb(0.34, 0.3, 0.26)
 }

@@ -1,5 +1,6 @@
 // What stands beside the floor once the tiles have been lifted.
 import widgets/tabs
+import ./findings { Outcome }
 import ./game { Aspect }
 import ./moves
 import ./report { Report, in_millimeters }
@@ -40,8 +41,16 @@ pub view Results(report: Report) {
   </div>
 }
 
+// The colors are those of `bark`, in lifting.stet.
+table look(outcome: Outcome) -> Str {
+  :found    => "Pale: found. You chalked at least half of its raised tiles."
+  :smudged  => "Violet: smudged. You chalked half or more, but most of your chalk was on bare floor, so no branch is found."
+  :missed   => "Copper: missed. You chalked less than half."
+  :too_deep => "Gray: too deep to move a tile. It never counts against you."
+}
+
 table legend(aspect: Aspect) -> Str {
-  :roots   => "Pale branches are those where you chalked at least half of the raised tiles, and a ring marks the crest of the shallowest. A root too deep to move a tile never counts against you."
+  :roots   => "A found branch's bulge is the rise of its highest chalked tile. A ring marks the tile of the shallowest."
   :tracing => "Drag the lamp to see the signs that you missed. The score is the tiles that you found, as a share of those found, missed or falsely marked."
 }
 
@@ -56,6 +65,13 @@ view Aspects() {
     >
       view label(aspect) { {aspect.label} }
     </tabs.Tabs>
-    <tabs.Panel id="aspect"><p class="small-print">{legend(game.aspect)}</p></tabs.Panel>
+    <tabs.Panel id="aspect">
+      <div class="small-print">
+        if game.aspect == :roots {
+          for outcome in Outcome.all { <p>{look(outcome)}</p> }
+        }
+        <p>{legend(game.aspect)}</p>
+      </div>
+    </tabs.Panel>
   </div>
 }
