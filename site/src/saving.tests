@@ -3,8 +3,8 @@ import test_tabs { BrowserTab, TestColor, css, open_blank_tab, wait }
 import ./courtyard { Courtyard }
 import ./plane { point }
 import ./player {
-  chalk_count, color_on, crest_of, drag_along, lamp_place, open_floor, point_to, shows_mark,
-  tile_middle,
+  chalk_count, color_on, crest_of, drag_along, lamp_place, notebook_rows, open_floor, open_saved,
+  point_to, ringed_tiles, shows_mark, tile_middle, tiles_where,
 }
 
 with test_tabs
@@ -204,4 +204,39 @@ test "the player is told of a notebook that can't be read, and its text isn't de
   tab.reload()
   expect chalk_count(tab) == chalked and not tab.is_visible(warning)
   expect tab.stored(:local, "notebook.unread") == damaged
+}
+
+// What the page saved for two lifted floors, when a scribble found branches and a bulge was a
+// crest. Cypress 3 has chalk everywhere, and fig 1 on the lower tiles of its main root.
+fn earlier_notebook() -> Text {
+  everything = List.filled_by(1823, tile => tile)
+  lower = tiles_where(Courtyard(Plot {}), bed => bed is :root(0, push) and 300 <= push < 2500)
+  `{"latest":{"tree":"fig","number":1},"entries":[`
+    + `{"plot":{"tree":"cypress","number":3},"chalked":`
+    + json.encode(everything)
+    + `,"summary":{"score":23,"branches_found":9,"branches_showing":9,"shallowest":385}},`
+    + `{"plot":{"tree":"fig","number":1},"chalked":`
+    + json.encode(lower)
+    + `,"summary":{"score":40,"branches_found":1,"branches_showing":5,"shallowest":2866}}]}`
+}
+
+test "results from before the rules changed follow the new ones, and their rows do once opened" {
+  set_time_limit(180s)
+  tab = open_saved(earlier_notebook())
+  expect not tab.has_text(css("main"), "couldn't be read")
+  expect figures(tab) == ["40", "1 of 5", "2.49 mm", "83", "123", "0", "1,628"]
+  expect ringed_tiles(tab, Courtyard(Plot {})) == [1310]
+  tab.click("Notebook")
+  tab.click("Cypress 3")
+  wait(1s)
+  expect figures(tab) == ["23", "0 of 9", "None", "429", "0", "1,394", "0"]
+  expect tab.count(css(".excavation li", text: "smudged")) == 9
+  rows: List<Text> = ["Fig 1 40 1 of 5 2.49 mm", "Cypress 3 23 0 of 9"]
+  expect notebook_rows(tab) == rows
+  tab.reload()
+  expect notebook_rows(tab) == rows
+
+  // The rows were saved, so they're right with neither floor open.
+  tab.visit("/?tree=olive&floor=1")
+  expect notebook_rows(tab) == rows
 }
