@@ -240,3 +240,38 @@ test "results from before the rules changed follow the new ones, and their rows 
   tab.visit("/?tree=olive&floor=1")
   expect notebook_rows(tab) == rows
 }
+
+type Arrival = by_address | as_the_latest | by_tree_button | lifted_elsewhere | saved_over
+
+test "however a lifted floor comes to be shown, its row is put right and nothing else changes" {
+  set_time_limit(180s)
+  earlier = earlier_notebook()
+  tab = open_blank_tab()
+  tab.set_reduced_motion(true)
+  arrival: Arrival =
+    each(:by_address, :as_the_latest, :by_tree_button, :lifted_elsewhere, :saved_over)
+  if arrival != :lifted_elsewhere { tab.store(:local, "notebook", earlier) }
+  tab.visit(match arrival {
+    :as_the_latest => "/"
+    :by_tree_button => "/?tree=olive&floor=1"
+    else => "/?tree=fig&floor=1"
+  })
+
+  wait(1s)
+  if arrival == :by_tree_button { tab.click("Fig bold") }
+  if arrival is :lifted_elsewhere | :saved_over { tab.store(:local, "notebook", earlier) }
+  wait(1s)
+  expect notebook_rows(tab)[0] == "Fig 1 " + figures(tab)[..3].join(" ")
+  expect tab.stored(:local, "notebook") == earlier.replace(`"shallowest":2866`, `"shallowest":2492`)
+}
+
+test "opening a floor whose row is right, or one that isn't lifted, saves nothing" {
+  set_time_limit(120s)
+
+  // A save would drop the spaces.
+  spaced = earlier_notebook().replace(`"shallowest":2866`, `"shallowest":  2492`)
+  tab = open_saved(spaced)
+  tab.visit("/?tree=olive&floor=1")
+  wait(1s)
+  expect tab.stored(:local, "notebook") == spaced
+}
