@@ -18,7 +18,7 @@ const config = site.Config { base: "./", wasm: ["site/src/relief"] }
 claim never uses Report.new except [Notebook.outcome_of, Notebook.lift]
 
 // And nothing else writes to the browser's storage, where it could replace the notebook.
-claim never uses Storage.set except [saving.touch, saving.lift, saving.note_visit]
+claim never uses Storage.set except [saving.touch, saving.lift, saving.revise, saving.note_visit]
 
 view Page() {
   <main class="dark" on.keydown={keys.press(event)}>

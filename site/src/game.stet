@@ -40,6 +40,14 @@ task name_the_floor {
   saving.put_in_address(@yard.plot)
 }
 
+// Only the floor that's shown is judged again, since making every floor of a long notebook is slow.
+// This covers a page that has just opened, and another tab's save. `start` sees to its own floor.
+task revise_the_notebook {
+  run while saving.book.is_out_of_date(@yard)
+
+  saving.revise(@yard)
+}
+
 // Chalks or wipes the tiles along a line. Until `end_stroke`, it's all one step to undo.
 pub fn stroke(from: Point, to: Point, is_wiping: Bool) {
   for tile in @yard.tiles_along(from, to) { @under_way[tile] = not is_wiping }
@@ -74,7 +82,7 @@ pub fn start(plot: Plot) {
   @yard = Courtyard(plot)
   @aspect = :roots
   @history.clear()
-  saving.note_visit(plot)
+  saving.note_visit(@yard)
 }
 
 pub fn lift() {

@@ -42,8 +42,19 @@ pub type Notebook { pub latest: Plot = Plot {}, pub readonly entries: List<Entry
     every earlier in 0..later { @entries[earlier].plot != @entries[later].plot }
   }
 
-  // No method changes or removes a result, even one that's added later.
+  // No method changes a lifted floor's chalk or score, even one that's added later.
   claim every method {
+    every earlier in old @entries {
+      earlier.summary is none or any later in @entries {
+        later.plot == earlier.plot
+          and later.chalked == earlier.chalked
+          and later.summary?.score == earlier.summary?.score
+      }
+    }
+  }
+
+  // And only one changes its other figures.
+  claim every method except [revise] {
     every earlier in old @entries { earlier.summary is none or @entries.has(earlier) }
   }
 
@@ -134,6 +145,41 @@ pub fn Notebook.lift(edit self, yard: Courtyard) {
   chalk = @chalk_on(yard)
   @write(Entry.lifted(yard, chalk))
   proof report.equal_chalk_gives_equal_reports(yard, @chalk_on(yard), chalk)
+}
+
+// A floor that was lifted under earlier rules can have other branches and another bulge today.
+fn Notebook.summary_today(self, yard: Courtyard) -> Summary? {
+  saved = try @entry(yard.plot)?.summary
+  Summary { ..summarize(try @outcome_of(yard)), score: saved.score }
+}
+
+pub fn Notebook.is_out_of_date(self, yard: Courtyard) -> Bool {
+  claim result
+    == (@outcome_of(yard) is some(shown)
+      and @entry(yard.plot)?.summary is some(row)
+      and not agrees_with(row, shown))
+
+  @entry(yard.plot)?.summary != @summary_today(yard)
+}
+
+spec fn agrees_with(row: Summary, shown: Report) -> Bool {
+  row.branches_found == shown.branches_found()
+    and row.branches_showing == shown.branches_showing()
+    and row.shallowest == shown.shallowest()?.bulge
+}
+
+// Brings a lifted floor's figures into line with the result that the page shows for it.
+pub fn Notebook.revise(edit self, yard: Courtyard) {
+  claim not @is_out_of_date(yard)
+  claim @outcome_of(yard) == old @outcome_of(yard)
+  claim @latest == old @latest and @entries.size == old @entries.size
+  claim every i, earlier in old @entries {
+    @entries[i] == earlier or (earlier.plot == yard.plot and earlier.summary is not none)
+  }
+
+  summary = @summary_today(yard) else return
+  index = @entries.find_where(it => it.plot == yard.plot) else panic("a lifted floor has an entry")
+  @entries[index].summary = summary
 }
 
 // Once a floor shows a result, it shows the same one whatever is written next.

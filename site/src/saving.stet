@@ -30,7 +30,12 @@ fn plot_in_address() -> Plot? {
 
 pub fn put_in_address(plot: Plot) { router.replace("?tree={plot.tree.name}&floor={plot.number}") }
 
-pub fn note_visit(plot: Plot) { @slot.change(it => it.latest = plot) }
+pub fn note_visit(yard: Courtyard) {
+  @slot.change(it => {
+    it.latest = yard.plot
+    it.revise(yard)
+  })
+}
 
 // Gives the touches that made a difference.
 pub fn touch(yard: Courtyard, touches: Touches) -> Touches {
@@ -38,3 +43,11 @@ pub fn touch(yard: Courtyard, touches: Touches) -> Touches {
 }
 
 pub fn lift(yard: Courtyard) { @slot.change(it => it.lift(yard)) }
+
+// A long notebook is slow to save, so this lets the page be painted first, which takes two frames.
+pub action revise(yard: Courtyard) {
+  overlap if running
+
+  for _ in 0..2 { _ = await Window.next_frame() }
+  @slot.change(it => it.revise(yard))
+}

@@ -275,3 +275,18 @@ test "opening a floor whose row is right, or one that isn't lifted, saves nothin
   wait(1s)
   expect tab.stored(:local, "notebook") == spaced
 }
+
+test "the page opens on an old result without waiting to save its row" {
+  set_time_limit(120s)
+  earlier = earlier_notebook()
+  tab = open_blank_tab()
+  tab.store(:local, "notebook", earlier)
+
+  // A hidden tab has no frames, so this stops the page just short of being painted.
+  tab.hide()
+  tab.visit("/")
+  expect tab.is_visible("2.49 mm") and tab.stored(:local, "notebook") == earlier
+  tab.show()
+  wait(1s)
+  expect tab.stored(:local, "notebook") == earlier.replace(`"shallowest":2866`, `"shallowest":2492`)
+}
