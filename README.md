@@ -11,24 +11,6 @@ tiles to see the root system, the branches that you found and the shallowest bul
 It's written in Stet, and needs Node 22.15 or later to build. Stet's pages are experimental, and
 this one has been tried only in Chromium.
 
-## Open questions for the owner
-
-The claims permit each of these. Results are worked out again from the saved chalk, so changing one
-of the first three would also change results that players already have.
-
-1. **Should a bulge count as noticed if its crest wasn't chalked?** It does now. On fig 1, tracing
-   the outer 65% of the main root gives "2.87 mm", with the ring on a tile that's marked as missed.
-   It could instead need chalk on the crest, or be measured at the highest tile that has chalk.
-2. **Should a scribble find branches?** Chalking all of cypress 3 scores 23, but shows "9 of 9" and
-   the faintest bulge, and the challenge boasts of the branches. They could be withheld when there's
-   more chalk than root.
-3. **Should a branch count if it raises only a tile or two?** On 475 of the 9,999 cypress floors
-   one does. And on cypress 166, tracing only the other branches finds the faintest too. A branch
-   could need more tiles to count.
-4. **Should the good entries of a damaged notebook be kept?** Now one bad entry sets it all aside.
-   The page never writes such an entry.
-5. **Should the floor zoom on a phone?** It doesn't, and a tile there is about 8 pixels wide.
-
 ## How to play
 
 - Choose the **lamp**, the **chalk** or the **sponge**, and drag on the floor. The lamp can be
@@ -53,18 +35,33 @@ there.
 
 The score is found ÷ (found + missed + falsely marked), out of 100 and rounded down.
 
-The brief left these open, so they were decided here:
+A tracing is a **scribble** when more tiles are falsely marked than found, which is just when the
+remark is "More chalk than root". A scribble finds no branch and notices no bulge.
+
+| Of the tiles that a branch raises | In a scribble | In any other tracing |
+|-|-|-|
+| At least half are chalked | smudged (violet) | found (pale) |
+| Fewer are chalked | missed (copper) | missed (copper) |
+| There are none | too deep (gray) | too deep (gray) |
+
+- A branch counts if it raises even one tile, since that alters the picture. One that's too deep
+  isn't counted.
+- A found branch's bulge is the rise of the highest of its raised tiles that has chalk. The
+  shallowest bulge noticed is the least of those, and the ring is on that tile. A tie goes to the
+  earliest branch, and then to the earliest tile in the order of laying.
 
 - A tile is over a root if the root's push reaches its center, which is a little past the root's
   sides.
-- A branch is found once half of the tiles that it raises are chalked. One that raises none isn't
-  counted. So chalking everything does "find" every branch, and only the score shows it up.
-- A bulge is one branch's, and is measured at its highest tile.
 - A floor can be lifted once, and its first result stands. Any other tab on that floor then shows
   the same result. The notebook is the only record of this, so a floor can be lifted again if the
   browser's data is cleared or couldn't be saved. And if two tabs save within a few milliseconds,
   one's stroke or result may be lost.
+- A lifted floor's chalk and score never change. Its branches and bulge follow today's rules, even
+  if it was lifted under earlier ones. Its row in the notebook keeps the earlier figures until the
+  floor is next opened.
 - Two tabs on one floor share its chalk. Undo takes back only the tiles that its own tab changed.
+- A notebook with even one damaged entry is set aside whole, with a warning.
+- The floor doesn't zoom, so a tile on a phone is about 8 pixels wide.
 
 ## What's proved
 
@@ -76,18 +73,25 @@ draws its results from. No proof covers the drawing itself, or which tiles a str
 - **Deep roots.** A tile can be missed only if a root pushes it by 0.3 mm or more. Every such tile
   is modeled with its center at least 0.22 mm up, in cracked grout, and every other with its center
   within 0.08 mm of level, in sound grout. That a deep root doesn't tilt or shift its tile is only
-  tested. The roots that raise nothing never lower the score, or change any branch's result.
+  tested. The roots that raise nothing never lower the score. All that they can do to a branch is
+  to make it found where it would have been smudged.
 - **The score.** Chalking every raised tile and no bare one scores 100, and chalking the whole floor
   scores under 50. Chalking more of the roots, or wiping the bare floor, never lowers it.
-- **Branches.** Every branch is reported on, and every raised tile belongs to one. A branch is found
-  just when it raises a tile and at least half of those that it raises are chalked. Its bulge is the
-  rise of its highest tile, and the found branch with the least bulge is named the shallowest.
-- **The notebook.** It has one entry at most for each floor. Writing to it never changes a result,
-  or another floor's chalk. Saving a stroke sets the tiles that it touched, and leaves every other
-  as it was. Lifting a floor keeps the chalk that was on it and gives the report for that chalk,
-  with the same figures in the notebook, and nothing that's written later changes that report. The
-  page can get a report only from a notebook, and writes to storage only through three functions in
-  saving.stet. That those keep the notebook from one visit to the next is only tested.
+- **Branches.** Every branch is reported on, and every raised tile belongs to one. Each branch gets
+  the outcome in the table above. Chalking everything finds no branch, and nor does any other
+  scribble. Chalking every raised tile and no bare one finds them all.
+- **Bulges.** A found branch's bulge is the rise of its highest chalked tile, which is marked as
+  found. The least of those is named the shallowest, with ties settled as above, and there's none
+  just when no branch is found. That the ring is drawn on that tile is only tested.
+- **The notebook.** It has one entry at most for each floor. Writing to it never changes a lifted
+  floor's chalk or score, or another floor's chalk. Saving a stroke sets the tiles that it touched,
+  and leaves every other as it was. Lifting a floor keeps the chalk that was on it and gives the
+  report for that chalk, with the same figures in the notebook, and nothing that's written later
+  changes that report. The page can get a report only from a notebook, and writes to storage only
+  through four functions in saving.stet. That those keep the notebook from one visit to the next is
+  only tested.
+- **Earlier results.** Revising a lifted floor's row gives it the branches and the bulge of that
+  floor's report, and changes no other row. That opening the floor revises it is only tested.
 - **Undo.** Reversing a step that's just been made gives the chalk from before it. Keeping the steps
   in order is only tested.
 
@@ -118,7 +122,7 @@ shapes is only tested.
   overlapping.
 - One stroke along each branch scores at least 85, on a sample of floors.
 - All that the page does and shows: dragging, touch, keys, undo, saving, several tabs, full storage,
-  the figures, the marks and the uncovered roots.
+  the figures, the marks, the legend and the uncovered roots.
 
 ## The code
 
@@ -139,5 +143,4 @@ happens. Run slow/every_floor.stet too, as its first lines say, after touching t
 
 The page uses Stet's look, icons, dialog, tabs, toasts, tooltips, shortcuts, data_table and undo. It
 leaves out extra/zoomable and extra/gestures, since they take a drag as a pan, and here a drag moves
-the lamp or draws from the first touch. So the floor can't be zoomed, and its tiles are small on a
-phone.
+the lamp or draws from the first touch.
