@@ -62,10 +62,12 @@ test roots_of {
   :cypress, 9999 => (10, 261, 1490094096)
 }
 
-// Opens a floor by its address, with a notebook as the first release wrote it in which every other
-// tile of that floor is chalked. It gives the figures that the page shows once they're lifted.
-fn figures_shown(tree: Str, number: Int) -> List<Text> {
-  chalked = List.filled_by(890, i => "{2 * i}").join(",")
+const every_other: List<Int> = List.filled_by(890, i => 2 * i)
+
+// Opens a floor by its address, with a notebook as the first release wrote it in which these
+// tiles of that floor are chalked. It gives the figures that the page shows once they're lifted.
+fn figures_shown(tree: Str, number: Int, tiles: [Int] = every_other) -> List<Text> {
+  chalked = tiles.map(it => "{it}").join(",")
   entry = `{"plot":{"tree":"TREE","number":NUMBER},"chalked":[CHALKED]}`
     .replace("TREE", tree)
     .replace("NUMBER", "{number}")
@@ -81,7 +83,21 @@ fn figures_shown(tree: Str, number: Int) -> List<Text> {
 
 test "in a browser, old chalk at an old address scores what it always did" with test_tabs {
   set_time_limit(120s)
-  expect figures_shown("fig", 257) == ["2 of 5", "1.05 mm", "131", "110", "759", "834"]
-  expect figures_shown("olive", 12) == ["4 of 7", "0.57 mm", "168", "118", "722", "788"]
-  expect figures_shown("cypress", 9999) == ["4 of 9", "0.35 mm", "202", "132", "688", "801"]
+  expect figures_shown("fig", 257) == ["0 of 5", "None", "131", "110", "759", "834"]
+  expect figures_shown("olive", 12) == ["0 of 7", "None", "168", "118", "722", "788"]
+  expect figures_shown("cypress", 9999) == ["0 of 9", "None", "202", "132", "688", "801"]
+}
+
+// The chalk above is a scribble, which hides the branches. So this leaves it off the bare floor.
+fn discoveries_shown(plot: Plot) -> List<Text> {
+  beds = Courtyard(plot).ground.beds
+  figures_shown(plot.tree.name, plot.number, every_other.filter(it => beds[it] != :bare))[..2]
+}
+
+test "in a browser, old chalk at an old address lies on the branches that it always did"
+    with test_tabs {
+  set_time_limit(120s)
+  expect discoveries_shown(Plot { tree: :fig, number: 257 }) == ["2 of 5", "1.00 mm"]
+  expect discoveries_shown(Plot { tree: :olive, number: 12 }) == ["4 of 7", "0.57 mm"]
+  expect discoveries_shown(Plot { tree: :cypress, number: 9999 }) == ["4 of 9", "0.35 mm"]
 }
