@@ -50,6 +50,8 @@ remark is "More chalk than root". A scribble finds no branch and notices no bulg
   shallowest bulge noticed is the least of those, and the ring is on that tile. A tie goes to the
   earliest branch, and then to the earliest tile in the order of laying.
 
+The other rules and limits are these:
+
 - A tile is over a root if the root's push reaches its center, which is a little past the root's
   sides.
 - A floor can be lifted once, and its first result stands. Any other tab on that floor then shows
@@ -68,7 +70,7 @@ remark is "More chalk than root". A scribble finds no branch and notices no bulg
 These hold for every floor and every set of chalked tiles. They're about the report that the page
 draws its results from. No proof covers the drawing itself, or which tiles a stroke chalks.
 
-- **Tiles.** Each gets the one verdict in the table above. Each of the four counts is the number of
+- **Tiles.** Each gets the one verdict in the table of tiles. Each of the four counts is the number of
   tiles with that verdict, and the score is exactly the formula.
 - **Deep roots.** A tile can be missed only if a root pushes it by 0.3 mm or more. Every such tile
   is modeled with its center at least 0.22 mm up, in cracked grout, and every other with its center
@@ -78,7 +80,7 @@ draws its results from. No proof covers the drawing itself, or which tiles a str
 - **The score.** Chalking every raised tile and no bare one scores 100, and chalking the whole floor
   scores under 50. Chalking more of the roots, or wiping the bare floor, never lowers it.
 - **Branches.** Every branch is reported on, and every raised tile belongs to one. Each branch gets
-  the outcome in the table above. Chalking everything finds no branch, and nor does any other
+  the outcome in the table of branches. Chalking everything finds no branch, and nor does any other
   scribble. Chalking every raised tile and no bare one finds them all.
 - **Bulges.** A found branch's bulge is the rise of its highest chalked tile, which is marked as
   found. The least of those is named the shallowest, with ties settled as above, and there's none
