@@ -70,8 +70,8 @@ The other rules and limits are these:
 These hold for every floor and every set of chalked tiles. They're about the report that the page
 draws its results from. No proof covers the drawing itself, or which tiles a stroke chalks.
 
-- **Tiles.** Each gets the one verdict in the table of tiles. Each of the four counts is the number of
-  tiles with that verdict, and the score is exactly the formula.
+- **Tiles.** Each gets the one verdict in the table of tiles. Each of the four counts is the number
+  of tiles with that verdict, and the score is exactly the formula.
 - **Deep roots.** A tile can be missed only if a root pushes it by 0.3 mm or more. Every such tile
   is modeled with its center at least 0.22 mm up, in cracked grout, and every other with its center
   within 0.08 mm of level, in sound grout. That a deep root doesn't tilt or shift its tile is only
