@@ -15,9 +15,13 @@ this one has been tried only in Chromium.
 
 - Choose the **lamp**, the **chalk** or the **sponge**, and drag on the floor. The lamp can be
   picked up whichever you hold. Lowering it lengthens the shadows.
+- **Zoom in** to work on single tiles. Use the two buttons, the keys + and -, the wheel or a pinch.
+  To slide the floor, use two fingers, drag with the right button, or press or drag on the **plan**,
+  which is beside the floor while you're zoomed in.
 - Start where the tree stands. A fig's roots are bold, an olive's subtle and a cypress's faint.
 - **Lift the tiles** when you're done. "Your tracing" then shows each tile's verdict, and lets you
-  go back over what you missed with the lamp.
+  go back over what you missed with the lamp. You can zoom in on that too, and on "The roots", where
+  a plain drag or the arrow keys slide the view.
 - The browser keeps each floor's chalk and result in a notebook. An address such as
   `?tree=olive&floor=12` is the same puzzle for everyone.
 - It can be played by keyboard too. Press `?` for the keys.
@@ -63,7 +67,35 @@ The other rules and limits are these:
   floor is next opened.
 - Two tabs on one floor share its chalk. Undo takes back only the tiles that its own tab changed.
 - A notebook with even one damaged entry is set aside whole, with a warning.
-- The floor doesn't zoom, so a tile on a phone is about 8 pixels wide.
+
+## The view
+
+Three rules always hold:
+
+- Zooming or sliding the view never changes the chalk, the lamp's place or a result.
+- A stroke never changes a tile that's wholly out of view, even if the drag leaves the frame.
+- On every floor, at 4×, a tap on any tile's center can chalk or wipe that tile alone.
+
+The others are these:
+
+- The zoom runs from 1×, the whole floor, to 4×, and the view stops at the floor's edges. The
+  buttons and keys double or halve it about the view's middle, and the wheel zooms about the pointer.
+- The chalk and the sponge touch each tile whose center is within 1.1 ÷ zoom tile widths of the
+  stroke. Above 1×, they also touch each tile that the stroke passes over.
+- The lamp, the area that picks it up, the chalk's grain, an arrow key's step, the tree, the labels
+  and the ring keep their size on the screen.
+- The floor is drawn afresh for each view, in the same light, including the shadows of tiles that
+  are out of view. While the view is still moving, the last pictures are stretched to fit it.
+- When a key moves or uses a tool, the view slides just enough to show all that the chalk would
+  reach from there.
+- A second finger that lands before the first has moved 10 pixels starts a pinch, and takes back
+  what the first did. Nothing draws or slides while only one of them is down, and a finger that
+  joins that one pinches again. Any other extra finger is ignored.
+- A stroke or a drag of the lamp ends if the view moves the floor out from under the pointer.
+- Undo, Redo and "Wash off" act on the whole floor, and leave the view alone.
+- Lifting the tiles, in any tab, and opening a floor both return to 1×. Switching between "The
+  roots" and "Your tracing" keeps the view.
+- Each tab has its own view, which isn't saved, or put in the address or the challenge.
 
 ## What's proved
 
