@@ -1,12 +1,15 @@
 // Makes all 29,997 floors, to check that each can be made and is still as it was first published.
-// site/src/pinned.tests does that for a sample, and says why it matters. Run this after any change
-// to how floors are made, or to the toolchain. It takes about four minutes on four cores.
+// site/src/pinned.tests does that for a sample, and says why it matters. It also checks that each
+// of their tiles can be tapped alone at 4×. Run this after any change to how floors are made or
+// strokes touch them, or to the toolchain. It takes about five minutes on four cores.
 //
 //     stet build slow/every_floor.stet && tmp/every_floor
 import crc { crc32 }
 import parallel
 import /site/src/courtyard { Courtyard, FloorNumber, Plot }
+import /site/src/crowd { Crowd }
 import /site/src/roots { Tree }
+import /site/src/viewport { Viewport, whole_floor }
 
 table published(tree: Tree) -> u32 {
   :fig     => 305270967
@@ -14,8 +17,25 @@ table published(tree: Tree) -> u32 {
   :cypress => 3211197743
 }
 
+// No corner is 2 from its tile's center, so only the tiles within that of a tap are tried.
+fn check_taps(yard: Courtyard) {
+  var centers = Crowd()
+  for slab in yard.slabs { centers.add(slab.tile.center) }
+
+  for index, slab in yard.slabs {
+    at = slab.tile.center
+    touched = centers.near(at, 2.0)
+      .filter(it => courtyard.touches(yard.slabs[it].tile, at, at, Viewport(4.0, at)))
+    if touched != [index] or not courtyard.touches(slab.tile, at, at, whole_floor) {
+      panic("a tap goes wrong on tile {index} of {yard.plot.tree.name} {yard.plot.number}")
+    }
+  }
+}
+
 fn floor_checksum(plot: Plot) -> u32 {
-  beds = Courtyard(plot).ground.beds
+  yard = Courtyard(plot)
+  check_taps(yard)
+  beds = yard.ground.beds
   lines = beds.map(bed => if bed is :root(branch, push) { "{branch} {push}" } else { "bare" })
   crc32(0, lines.join("\n"))
 }
@@ -33,7 +53,9 @@ fn main() -> u8 {
   for tree in Tree.all {
     checksum = tree_checksum(tree)
     if checksum == published(tree) {
-      Console.print("{tree.label}: every floor is as it was published.")
+      Console.print(
+        "{tree.label}: every floor is as it was published, and each tile can be tapped alone."
+      )
     } else {
       Console.print("{tree.label}: a floor has changed, and the checksum is now {checksum}.")
       status = 1

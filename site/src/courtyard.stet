@@ -10,6 +10,7 @@ import ./roots { Branch, Tree }
 import ./scenes { Scene }
 import ./scoring { Chalk }
 import ./slabs { Slab, worn }
+import ./viewport { Viewport, whole_floor }
 
 pub type FloorNumber = Int where 1 <= it <= 9999
 
@@ -70,14 +71,26 @@ pub fn Courtyard.findings(self, chalk: Chalk) -> List<Finding> {
   List.filled_by(@branches.size, branch => findings.finding(@ground.beds, chalk, branch))
 }
 
-// The chalk and the sponge touch each tile whose center is within this distance.
+// The chalk and the sponge touch each tile whose center is within this distance in the frame.
 pub const stroke_radius = 1.1
 
-pub fn Courtyard.tiles_along(self, from: Point, to: Point) -> List<Size> {
+pub fn Courtyard.tiles_along(
+  self,
+  from: Point,
+  to: Point,
+  seen: Viewport = whole_floor,
+) -> List<Size> {
   var touched = List<Size>()
   for index, slab in @slabs {
-    if distance_to_segment(slab.tile.center, from, to) < stroke_radius { touched.push(index) }
+    if touches(slab.tile, from, to, seen) { touched.push(index) }
   }
 
   touched
+}
+
+// Zoomed in, the chalk can be narrower than a tile, so it also takes those that it passes over.
+pub fn touches(tile: Tile, from: Point, to: Point, seen: Viewport) -> Bool {
+  is_reached = distance_to_segment(tile.center, from, to) < stroke_radius / seen.zoom
+    or (seen.is_zoomed() and plane.overlap([from, to], tile.corners))
+  is_reached and seen.shows_any_of(tile.corners)
 }

@@ -29,6 +29,18 @@ pub fn distance_to_segment(at: Point, from: Point, to: Point) -> F64 {
   distance(at, from.mix(to, share_along(at, from, to)))
 }
 
+// Whether two convex shapes meet. Their corners go clockwise, and one may be just a segment's ends.
+pub fn overlap(a: [Point], b: [Point]) -> Bool { not is_beyond_a_side(a, b) and not is_beyond_a_side(b, a) }
+
+fn is_beyond_a_side(shape: [Point], other: [Point]) -> Bool {
+  for i, corner in other {
+    side = other[(i + 1) % other.size] - corner
+    if shape.all(at => side.cross(at - corner) < 0.0) { return true }
+  }
+
+  false
+}
+
 // Eases from 0 to 1 as `x` goes from `from` to `to`.
 pub fn ease(from: F64, to: F64, x: F64) -> F64 {
   share = ((x - from) / (to - from)).clamp(0.0, 1.0)

@@ -45,6 +45,12 @@ pub fn Viewport.shows(self, at: Point) -> Bool {
   at.x - @width() <= @corner.x <= at.x and at.y - @width() <= @corner.y <= at.y
 }
 
+// Whether any part of a convex shape is in view.
+pub fn Viewport.shows_any_of(self, corners: [Point]) -> Bool {
+  (near, far) = (@corner, @corner + point(@width(), @width()))
+  plane.overlap(corners, [near, point(far.x, near.y), far, point(near.x, far.y)])
+}
+
 // `about` is a place in the frame.
 pub fn Viewport.zoomed(self, factor: F64, about: Point) -> Viewport {
   if allowed_zoom(@zoom * factor) == @zoom { return self }
