@@ -1,7 +1,7 @@
 // Lights a surface from one low point, with the shadows and glints that its heights call for. This
 // runs for a million pixels in each frame, so its loops are kept simple enough to be vectorized.
 import shading { Rgb, rgb }
-import ./plane { Point, point }
+import ./plane { Point, distance, margin, point }
 import ./surface { Surface }
 
 // The light is half as bright at `reach` from its foot. `sky` falls everywhere, even in shadow.
@@ -37,20 +37,29 @@ type Sweep {
 }
 
 // Gives four bytes for each pixel, as a canvas has them.
-pub fn shine(surface: Surface, light: Light) -> List<u8> {
+pub fn shine(whole: Surface, light: Light) -> List<u8> { shine_on_part(whole, whole, light) }
+
+// Lights a closer view. The rest of the `whole` floor can still cast shadows into it.
+pub fn shine_on_part(surface: Surface, whole: Surface, light: Light) -> List<u8> {
   side = surface.side
   var pixels = List.filled(side * side, u32(0xff00_0000))
-  across = List.filled_by(side, column => F32(surface.middle_of(column) - light.at.x))
+  across = List.filled_by(side, column => F32(surface.middle_of(column, 0).x - light.at.x))
   blank = List.filled(side, F32(0))
-  lamp_row = surface.line_at(light.at.y)
+  (lamp_column, lamp_row) = (surface.column_at(light.at.x), surface.row_at(light.at.y))
   for way in [1, -1] {
     var sweep = Sweep { across, ranges: blank, sights: blank, horizons: blank }
     var row = lamp_row
     while 0 <= row < side {
-      sweep.down = F32(surface.middle_of(row) - light.at.y)
+      sweep.down = F32(surface.middle_of(0, row).y - light.at.y)
       sweep.take_sights(surface.heights[row * side..][..side], light.height)
-      if row == lamp_row { sweep.horizons = sweep.sights }
-      sweep.extend_horizons(surface.line_at(light.at.x))
+      if row == lamp_row {
+        sweep.horizons = List.filled_by(side, column => {
+          first_horizon(surface, whole, light, column, row, sweep.sights[column])
+        })
+      }
+
+      first = first_horizon(surface, whole, light, lamp_column, row, sweep.sights[lamp_column])
+      sweep.extend_horizons(lamp_column, first)
       shade(surface, light, row, sweep, edit pixels[row * side..][..side])
       row += way
     }
@@ -59,6 +68,30 @@ pub fn shine(surface: Surface, light: Light) -> List<u8> {
   var bytes = List<u8>()
   bytes.put_le32s(pixels, pixel => pixel)
   bytes
+}
+
+// The horizon of a pixel where a sweep starts. That's its own `sight`, unless the light has crossed
+// floor that's out of view, and then the line back to the flame is searched for a higher one.
+fn first_horizon(
+  surface: Surface,
+  whole: Surface,
+  light: Light,
+  column: Int,
+  row: Int,
+  sight: F32,
+) -> F32 {
+  start = surface.middle_of(column, row)
+  stride = 1.0 / whole.pixels_per_unit()
+  step = (light.at - start).normalize_or_zero() * stride
+  var horizon = sight, at = start + step, range = F32(distance(start, light.at) - stride)
+  if surface.seen.shows(at) { return sight }
+  while range > 0 and margin(at) > 0.0 and whole.ceiling - light.height > horizon * range {
+    horizon = max(horizon, (whole.height_at(at) - light.height) / range)
+    at += step
+    range -= F32(stride)
+  }
+
+  horizon
 }
 
 simd fn Sweep.take_sights(edit self, heights: [F32], flame: F32) {
@@ -72,10 +105,10 @@ simd fn Sweep.take_sights(edit self, heights: [F32], flame: F32) {
 
 // Rows and columns are visited outward from the lamp. The light passes between the pixel that's
 // beside this one and the one in the row before, so it meets a blend of their horizons.
-fn Sweep.extend_horizons(edit self, lamp_column: Int) {
+fn Sweep.extend_horizons(edit self, lamp_column: Int, first: F32) {
   down = @down.abs() + 0.001
   for way in [1, -1] {
-    var beside = @sights[lamp_column], column = lamp_column
+    var beside = first, column = lamp_column
     while 0 <= column < @across.size {
       share = down / (down + @across[column].abs())
       met = beside * (1 - share) + @horizons[column] * share

@@ -4,6 +4,7 @@ import ./earth
 import ./plane { Point }
 import ./slabs { Slab }
 import ./surface { Side, Spot, Surface }
+import ./viewport { Viewport, whole_floor }
 
 const grout = rgb(0.17, 0.145, 0.115)
 const grout_depth: F32 = 0.005
@@ -12,8 +13,9 @@ const grout_depth: F32 = 0.005
 type Face { slab: Slab, inward: List<Point>, color: Rgb, gloss: F32 }
 
 // `lifted` says of each slab whether it has been taken up, which leaves soil in its place.
-pub fn pave(slabs: [Slab], lifted: [Bool], side: Side) -> Surface {
-  var floor = Surface(side)
+pub fn pave(slabs: [Slab], lifted: [Bool], side: Side, seen: Viewport = whole_floor) -> Surface {
+  var floor = Surface(side, seen: seen)
+  fineness = F32(1.0 / seen.zoom)
 
   // Each pixel of grout goes with the nearest tile, and rises with it.
   var nearest = List.filled(side * side, F32(-9))
@@ -23,7 +25,7 @@ pub fn pave(slabs: [Slab], lifted: [Bool], side: Side) -> Surface {
       depth = face.depth(at)
       if depth <= nearest[pixel] { return none }
       nearest[pixel] = depth
-      if lifted[index] { earth.soil(at) } else { face.spot(at, depth, pixel) }
+      if lifted[index] { earth.soil(at) } else { face.spot(at, depth, pixel, fineness) }
     })
   }
 
@@ -55,18 +57,20 @@ fn Face.depth(self, at: Point) -> F32 {
   F32(rounding - outside.sqrt().sqrt())
 }
 
-fn Face.spot(self, at: Point, depth: F32, pixel: Size) -> Spot {
+// A stone's edge and its grain are about a pixel wide at any zoom. `fineness` shrinks them to that,
+// and flattens the grain to match, so that it's no steeper.
+fn Face.spot(self, at: Point, depth: F32, pixel: Size, fineness: F32) -> Spot {
   level = F32(@slab.height + @slab.slope.dot(at - @slab.tile.center))
   mottle = noise(at.to_f32() * 3.1) - 0.5
   grain = shading.random(pixel) - 0.5
   chipped = depth + 0.03 * mottle
-  stone = smoothstep(-0.025, 0.025, chipped)
+  stone = smoothstep(-0.025 * fineness, 0.025 * fineness, chipped)
   joint = grout * ((1 + 0.5 * grain) * (1 - 0.6 * F32(@slab.cracking)))
   Spot {
     height: level
       - grout_depth * smoothstep(0.09, -0.03, chipped)
       + 0.002 * mottle
-      + 0.0005 * grain,
+      + 0.0005 * fineness * grain,
     color: joint.mix(@color * (1 + 0.16 * mottle + 0.08 * grain), stone),
     gloss: @gloss * mix(0.2, 1, stone),
   }

@@ -2,7 +2,7 @@ import random
 import ./courtyard { Courtyard, Plot }
 import ./ground { least_rise }
 import ./heave { Heave }
-import ./lighting { lamplight, shine }
+import ./lighting { lamplight, shine, shine_on_part }
 import ./mosaic
 import ./plane { distance, margin, point }
 import ./scenes { Scene }
@@ -138,4 +138,64 @@ test "a rise, a tilt and an opened joint each show by themselves" {
   (before, after) = (lit(resting, lamp), lit(moved, lamp))
   expect chosen.size > 5
   for slab in chosen { expect changed_pixels(before, after, slab.tile.center) >= 10 }
+}
+
+// The mean of each square of the floor that's `width` pixels across, in the 14 by 14 at `corner`.
+fn mean_greens(pixels: [u8], corner: (Int, Int), width: Int) -> List<Int> {
+  List.filled_by(14 * 14, square => {
+    (x, y) = (corner.0 + square % 14 * width, corner.1 + square / 14 * width)
+    greens = List.filled_by(
+      width * width,
+      i => Int(pixels[4 * ((y + i / width) * test_side + x + i % width) + 1]),
+    )
+    greens.sum() / greens.size
+  })
+}
+
+// The lamp is in view, and then out of it on each side. If the shadows from out of view are left
+// out, two of those places give gaps of 30 or more.
+test "a closer view has the same light as that part of the whole floor, wherever the lamp is" {
+  set_time_limit(120s)
+  laid = Courtyard(Plot {}).slabs
+  down = List.filled(laid.size, false)
+  whole = pave(laid, down, test_side)
+  part = pave(laid, down, test_side, seen: Viewport(4.0, point(15, 22), in_frame: point(0, 0)))
+  for lamp in [point(20, 27), point(20, 14), point(10, 16), point(31, 27), point(13, 38)] {
+    light = lamplight(lamp, 0.6)
+    far = mean_greens(shine(whole, light), (15 * 16, 22 * 16), 12)
+    near = mean_greens(shine_on_part(part, whole, light), (0, 0), 48)
+    gaps = List.filled_by(far.size, i => (far[i] - near[i]).abs())
+    expect gaps.all(gap => gap <= 16) and gaps.sum() < 3 * gaps.size
+  }
+}
+
+// How many pixels along a row differ from the one before by at least 24 of 255 in green.
+fn sharp_steps(pixels: [u8], row: Int) -> Int {
+  greens = List.filled_by(test_side, column => Int(pixels[4 * (row * test_side + column) + 1]))
+  List.filled_by(test_side - 3, i => (greens[i + 2] - greens[i + 1]).abs()).count(it => it >= 24)
+}
+
+// A row crosses about ten joints. In enlarged pixels, each side of one would be a gentle slope.
+test "the joints are sharp at 4×" {
+  laid = Courtyard(Plot {}).slabs
+  down = List.filled(laid.size, false)
+  part = pave(laid, down, test_side, seen: Viewport(4.0, point(10, 9)))
+  pixels = shine_on_part(part, pave(laid, down, test_side), lamplight(point(10, 9), 4.8))
+  for row in [100, 300, 500] { expect sharp_steps(pixels, row) >= 14 }
+}
+
+test "a root that's too deep shows nothing at 4×" {
+  yard = Courtyard(Plot {})
+  seen = Viewport(4.0, point(31, 0))
+  down = List.filled(yard.slabs.size, false)
+  in_view =
+    List.filled_by(down.size, i => i).filter(it => seen.shows_any_of(yard.slabs[it].tile.corners))
+  expect in_view.any(it => yard.ground.beds[it].has_root())
+  expect not in_view.any(it => yard.ground.beds[it].is_raised())
+  pictures = [yard.slabs, resting_slabs(yard.plot.scene())].map(laid => {
+    part = pave(laid, down, test_side, seen: seen)
+    shine_on_part(part, pave(laid, down, test_side), lamplight(point(24, 2), 0.6))
+  })
+
+  expect pictures[0] == pictures[1]
 }
