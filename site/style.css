@@ -119,6 +119,13 @@ h1 {
 
 .notebook { width: 38rem; }
 
+/* The zoom buttons, beside a part of the panel. */
+
+.kneeling { display: flex; align-items: center; gap: 0.5rem; }
+.kneeling > :first-child { flex: 1; }
+.zoom-buttons { display: grid; gap: 0.4rem; }
+.zoom-buttons button { border: 1px solid var(--rule); background: #1e1915; }
+
 /* The results. */
 
 .score {
@@ -193,6 +200,8 @@ h1 {
   overflow: visible;
   pointer-events: none;
 }
+
+.floor > svg.clipped { overflow: hidden; }
 
 .tip { fill: #fff2; stroke: #fff; stroke-width: 0.09; filter: drop-shadow(0 0 0.08px #000); }
 .leaf { fill: #4d6b3a; stroke: #24361c; stroke-width: 0.07; }

@@ -1,8 +1,10 @@
 // Turns what the pointer and the keys do on the floor into moves of the lamp and strokes of chalk.
+import ./courtyard { stroke_radius }
 import ./game
 import ./lamp
 import ./plane { Point, distance, floor_width, nearest_on_floor, point }
 import ./roots
+import ./zooming
 
 pub table Tool | label: Str {
   lamp         | "Lamp"
@@ -11,24 +13,32 @@ pub table Tool | label: Str {
 }
 
 // A lamp that's picked up keeps its `offset` from the pointer, so that it doesn't jump.
-type Grip = on_lamp(offset: Point) | stroking(last: Point)
-data Drag { pointer: Int, grip: Grip }
+type Grip = on_lamp(offset: Point) | stroking
+
+// `in_frame` and `on_floor` are where the pointer last was.
+data Drag { pointer: Int, grip: Grip, in_frame: Point, on_floor: Point }
+
+// When the view moves, the pointer stays where it is in the frame, and the keys' tool on the floor.
+type Aim = by_pointer(in_frame: Point) | by_keys(on_floor: Point)
 
 var picked = Tool.lamp
 
 // Only the lamp is left once the tiles are up, even if it was another tab that lifted them.
 pub live tool = if game.is_lifted { Tool.lamp } else { @picked }
 
-// Where the hand is over the floor, whether or not it's pressing.
-pub var tip: Point? = none
-
+var aim: Aim? = none
 var drag: Drag? = none
-var is_using_keys = false
+
+// Where the hand is over the floor, whether or not it's pressing.
+pub live tip = @aim.map(aim => match aim {
+  :by_pointer(at) => zooming.seen.on_floor(at)
+  :by_keys(at) => at
+})
 
 // The pointer can pick the lamp up whichever tool is chosen.
 pub live reaches_for_lamp = match @drag {
   some(drag) => drag.grip is :on_lamp(_)
-  none => @tool == :lamp or (not @is_using_keys and @tip is some(tip) and is_on_lamp(tip))
+  none => @tool == :lamp or (@aim is some(:by_pointer(at)) and is_on_lamp(at))
 }
 
 pub fn choose(chosen: Tool) {
@@ -36,44 +46,61 @@ pub fn choose(chosen: Tool) {
   @picked = chosen
 }
 
-fn place_of(event: PointerEvent) -> Point { point(event.x, event.y) * (floor_width / event.width) }
+fn place_in_frame(event: PointerEvent) -> Point {
+  point(event.x, event.y) * (floor_width / event.width)
+}
 
 // The lamp's body lies below and to the right of its flame.
-fn is_on_lamp(at: Point) -> Bool { distance(at, lamp.at + point(0.8, 1.0)) < 2.3 }
+fn is_on_lamp(in_frame: Point) -> Bool {
+  distance(in_frame, zooming.seen.in_frame(lamp.at) + point(0.8, 1.0)) < 2.3
+}
 
-fn grip_at(at: Point) -> Grip {
-  if is_on_lamp(at) { return :on_lamp(lamp.at - at) }
-  if @tool == :lamp { :on_lamp(point(0, 0)) } else { :stroking(at) }
+fn grip_at(in_frame: Point) -> Grip {
+  if is_on_lamp(in_frame) { return :on_lamp(lamp.at - zooming.seen.on_floor(in_frame)) }
+  if @tool == :lamp { :on_lamp(point(0, 0)) } else { :stroking }
 }
 
 // The first finger has the floor until it lifts, so a second one can't drag a line across it.
 pub fn press(event: PointerEvent) {
   if event.button != 0 or (@drag is some(drag) and drag.pointer != event.id) { return }
   let_go()
-  @drag = Drag { pointer: event.id, grip: grip_at(place_of(event)) }
+  in_frame = place_in_frame(event)
+  @drag = Drag {
+    pointer: event.id,
+    grip: grip_at(in_frame),
+    in_frame,
+    on_floor: zooming.seen.on_floor(in_frame),
+  }
+
   move(event)
 }
 
 pub fn move(event: PointerEvent) {
   if @drag is some(drag) and drag.pointer != event.id { return }
-  at = place_of(event)
-  @tip = at
-  @is_using_keys = false
-  match @drag?.grip {
-    some(:on_lamp(offset)) => lamp.move_to(at + offset)
-    some(:stroking(last)) => {
-      game.stroke(last, at, @tool == :sponge)
-      @drag = Drag { pointer: event.id, grip: :stroking(at) }
-    }
-    none => return
+  in_frame = place_in_frame(event)
+  at = zooming.seen.on_floor(in_frame)
+  @aim = :by_pointer(in_frame)
+  last = @drag else return
+
+  // If the view has moved the floor from under the pointer, the tool would jump across the gap.
+  if distance(zooming.seen.in_frame(last.on_floor), last.in_frame) > 0.5 {
+    let_go()
+    return
   }
+
+  match last.grip {
+    :on_lamp(offset) => lamp.move_to(at + offset)
+    :stroking => game.stroke(last.on_floor, at, @tool == :sponge)
+  }
+
+  @drag = Drag { ..last, in_frame, on_floor: at }
 }
 
 pub fn release(event: PointerEvent) {
   if @drag?.pointer == event.id { let_go() }
 }
 
-pub fn leave() { @tip = none }
+pub fn leave() { @aim = none }
 
 table step_of(key: Str) -> Point? {
   "ArrowLeft"  => point(-0.5, 0)
@@ -87,17 +114,18 @@ table step_of(key: Str) -> Point? {
 // The chalk starts at the tree. It touches the floor with Space, or while Shift is held.
 pub fn press_key(event: KeyEvent) {
   if game.shows_roots or event.ctrl or event.alt or event.meta { return }
-  step = step_of(event.key) else return
+  step = (step_of(event.key) else return) * (1.0 / zooming.seen.zoom)
   event.prevent_default()
   if @tool == :lamp {
     lamp.move_to(lamp.at + step)
+    zooming.reveal_place(lamp.at, stroke_radius)
     return
   }
 
   from = @tip else roots.entry(game.yard.branches)
   to = nearest_on_floor(from + step)
-  @tip = to
-  @is_using_keys = true
+  @aim = :by_keys(to)
+  zooming.reveal_place(to, stroke_radius)
   if event.shift or event.key == " " { game.stroke(from, to, @tool == :sponge) }
 }
 

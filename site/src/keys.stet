@@ -3,8 +3,9 @@ import widgets/dialog
 import widgets/shortcuts { Command }
 import ./game
 import ./hand { Tool }
+import ./zooming
 
-type Order = pick(Tool) | undo | redo | help
+type Order = pick(Tool) | undo | redo | zoom_in | zoom_out | help
 
 const commands: List<Command<Order>> = [
   Command { id: Order.pick(:lamp), label: "Take the lamp", keys: "l" },
@@ -12,8 +13,13 @@ const commands: List<Command<Order>> = [
   Command { id: Order.pick(:sponge), label: "Take the sponge", keys: "s" },
   Command { id: Order.undo, label: "Undo", keys: "mod+z" },
   Command { id: Order.redo, label: "Redo", keys: "mod+shift+z" },
+  Command { id: Order.zoom_in, label: "Zoom in", keys: "plus" },
+  Command { id: Order.zoom_out, label: "Zoom out", keys: "-" },
   Command { id: Order.help, label: "Show this help", keys: "?" },
 ]
+
+// The help has no row for this. Many keyboards need Shift for a +, and the listener counts that.
+const shifted_plus = Command { id: Order.zoom_in, label: "Zoom in", keys: "shift+plus" }
 
 var listener = shortcuts.Listener()
 var shows_help = false
@@ -22,7 +28,7 @@ var shows_help = false
 live in_force = commands.filter(command => not game.is_lifted or command.id == :help)
 
 pub fn press(event: KeyEvent) {
-  order = @listener.press(event, @in_force) else return
+  order = @listener.press(event, @in_force + [shifted_plus]) else return
   match order {
     :pick(tool) => {
       hand.choose(tool)
@@ -30,6 +36,8 @@ pub fn press(event: KeyEvent) {
     }
     :undo => game.undo_stroke()
     :redo => game.redo_stroke()
+    :zoom_in => zooming.zoom_in()
+    :zoom_out => zooming.zoom_out()
     :help => show_help()
   }
 }

@@ -28,7 +28,7 @@ pub fn move_to(place: Point) {
 
 // A clay oil lamp from above, with its flame at the origin.
 pub view Lamp() {
-  <g class="lamp" transform="translate({@at.x} {@at.y})">
+  <g class="lamp">
     <radialGradient id="halo">
       <stop offset="0" stop-color="#fff3cf" stop-opacity="0.95"/>
       <stop offset="0.3" stop-color="#ffc566" stop-opacity="0.4"/>

@@ -11,6 +11,7 @@ import ./relief { Relief }
 import ./roots
 import ./surface { Side }
 import ./trench
+import ./viewport { whole_floor }
 
 const seconds_before_first = 0.6
 const seconds_in_flight = 0.7
@@ -30,7 +31,7 @@ pub fn uncover(canvas: HTMLCanvasElement, yard: Courtyard, outcomes: [Outcome]) 
   pen = pens.prepare(canvas, side) else return
   lifted = trench.lifted_tiles(yard)
   barks = outcomes.map(bark)
-  whole = by_day(pen, relief.of_floor(yard.slabs, side), side) else return
+  whole = by_day(pen, relief.of_floor(yard.slabs, side, whole_floor), side) else return
   dug = by_day(pen, relief.of_trench(yard.slabs, lifted, yard.branches, barks, side), side)
     else return
   is_calm = Window.matches_media("(prefers-reduced-motion: reduce)")

@@ -6,15 +6,21 @@ import ./mosaic { Tile }
 import ./pens { Pen }
 import ./plane { floor_width }
 import ./scoring { Verdict }
+import ./zooming
+
+// The width of one speck of chalk, in the frame.
+const grain_width = 3.3 / 60.0
 
 pub fn follow_chalk(canvas: HTMLCanvasElement) {
   pen = pens.prepare(canvas, pens.fitting_side(canvas)) else return
   dust = chalk_dust(pen) else return
   loop {
-    drawn = game.chalk
+    (drawn, seen) = (game.chalk, zooming.seen)
+    pens.look_through(pen, seen)
     pen.clear_rect(0, 0, floor_width, floor_width)
+    dust.set_transform(a: grain_width / seen.zoom, d: grain_width / seen.zoom)
     draw_chalk(pen, dust)
-    await until game.chalk != drawn
+    await until game.chalk != drawn or zooming.seen != seen
     _ = await Window.next_frame()
   }
 }
@@ -38,7 +44,7 @@ fn chalk_dust(pen: Pen) -> CanvasPattern? {
     pixels.extend([255, 140, 180, u8(opacity.to_int_clamped(0, 255))])
   }
 
-  pens.pattern(pen, pixels, side, 3.3)
+  pens.pattern(pen, pixels, side, grain_width * F64(side))
 }
 
 // Each verdict has a sign of its own as well as a color, for those who can't tell the colors apart.

@@ -5,6 +5,7 @@ import ./game
 import ./hand
 import ./lamp
 import ./saving
+import ./zooming
 
 pub action lift_tiles() {
   skip if running
@@ -25,11 +26,20 @@ pub action lift_tiles() {
   game.lift()
 }
 
+// This is a task since it may be another tab that lifts the tiles.
+task stand_up_when_lifted {
+  run while game.is_lifted
+
+  hand.let_go()
+  zooming.reset()
+}
+
 pub fn go_to(plot: Plot) {
   if plot == game.yard.plot { return }
   hand.choose(:lamp)
   game.start(plot)
   lamp.reset()
+  zooming.reset()
 }
 
 pub fn go_on() { go_to(saving.book.next_after(game.yard.plot)) }

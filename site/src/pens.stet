@@ -1,7 +1,8 @@
 // What the floor's canvases have in common.
 import browser
-import ./plane { Point, floor_width }
+import ./plane { Point }
 import ./surface { Side }
+import ./viewport { Viewport, whole_floor }
 
 pub type Pen = CanvasRenderingContext2D
 
@@ -15,8 +16,13 @@ pub fn prepare(canvas: HTMLCanvasElement, side: Side) -> Pen? {
   canvas.width = side
   canvas.height = side
   pen = try canvas.get_context("2d")
-  pen.scale(F64(side) / floor_width, F64(side) / floor_width)
+  look_through(pen, whole_floor)
   pen
+}
+
+pub fn look_through(pen: Pen, seen: Viewport) {
+  scale = F64(pen.canvas.width) / seen.width()
+  pen.set_transform(scale, 0, 0, scale, -scale * seen.corner.x, -scale * seen.corner.y)
 }
 
 pub fn outline(pen: Pen, corners: [Point]) {

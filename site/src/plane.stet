@@ -30,7 +30,9 @@ pub fn distance_to_segment(at: Point, from: Point, to: Point) -> F64 {
 }
 
 // Whether two convex shapes meet. Their corners go clockwise, and one may be just a segment's ends.
-pub fn overlap(a: [Point], b: [Point]) -> Bool { not is_beyond_a_side(a, b) and not is_beyond_a_side(b, a) }
+pub fn overlap(a: [Point], b: [Point]) -> Bool {
+  not is_beyond_a_side(a, b) and not is_beyond_a_side(b, a)
+}
 
 fn is_beyond_a_side(shape: [Point], other: [Point]) -> Bool {
   for i, corner in other {

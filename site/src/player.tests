@@ -1,8 +1,9 @@
 // Steps that the page tests share. Places are in the floor's own units.
 import json
 import test_tabs { BrowserTab, TestColor, css, open_blank_tab, open_tab, wait }
-import ./courtyard { Courtyard }
+import ./courtyard { Courtyard, Plot }
 import ./ground { Bed }
+import ./notebook { Notebook }
 import ./plane { Point, distance, floor_width, point }
 
 pub fn open_floor(address: Str = "/") -> BrowserTab {
@@ -12,7 +13,8 @@ pub fn open_floor(address: Str = "/") -> BrowserTab {
 }
 
 pub fn in_pixels(tab: BrowserTab, at: Point) -> Point {
-  at * (tab.bounding_box(css(".floor")).width / floor_width)
+  (corner, width) = view_square(tab)
+  (at - corner) * (tab.bounding_box(css(".floor")).width / width)
 }
 
 pub fn point_to(tab: BrowserTab, at: Point) {
@@ -38,7 +40,8 @@ pub fn lamp_place(tab: BrowserTab) -> Point { exact_lamp_place(tab).map(it => it
 
 // The lamp's transform is "translate(X Y)".
 pub fn exact_lamp_place(tab: BrowserTab) -> Point {
-  transform = tab.attribute(css(".lamp"), "transform") else panic("the lamp has no transform")
+  transform =
+    tab.attribute(css("svg > g:has(.lamp)"), "transform") else panic("the lamp has no transform")
   numbers = transform.replace("translate(", "").replace(")", "").split(' ').list()
   [x, y] = numbers.filter_map(it => it.to_float()) else panic("the transform has another form")
   point(x, y)
@@ -123,4 +126,31 @@ pub fn ringed_tiles(tab: BrowserTab, yard: Courtyard) -> List<Int> {
     yard.slabs.find_where(slab => distance(middle, slab.tile.center * scale) < 1.0)
       else panic("a ring is on no tile's middle")
   })
+}
+
+// The view's left, right, top and bottom, to two places.
+pub fn view_edges(tab: BrowserTab) -> List<F64> {
+  (corner, width) = view_square(tab)
+  [corner.x, corner.x + width, corner.y, corner.y + width].map(it => (100.0 * it).round() / 100.0)
+}
+
+fn view_square(tab: BrowserTab) -> (Point, F64) {
+  box = tab.attribute(css(".floor > svg:has(.bark)"), "viewBox") else panic("it has no viewBox")
+  [x, y, width, _] =
+    box.split(' ').list().filter_map(it => it.to_float()) else panic("the viewBox has another form")
+  (point(x, y), width)
+}
+
+// This waits for the view to be drawn afresh.
+pub fn click_zoom(tab: BrowserTab, button: Str, times: Int) {
+  for _ in 0..times { tab.click(button) }
+
+  wait(200ms)
+}
+
+// The chalk on fig 1, as it's saved.
+pub fn chalked_tiles(tab: BrowserTab) -> List<Int> {
+  text = tab.stored(:local, "notebook") else return []
+  entry = json.decode<Notebook>(text).entry(Plot {}) else return []
+  entry.chalked.sorted()
 }

@@ -7,11 +7,12 @@ import ./paving
 import ./roots { Branch }
 import ./slabs { Slab }
 import ./surface { Side, Surface }
+import ./viewport { Viewport }
 
 pub unique type Relief { surface: Surface }
 
-export fn of_floor(slabs: List<Slab>, side: Side) -> Relief {
-  Relief { surface: paving.pave(slabs, List.filled(slabs.size, false), side) }
+export fn of_floor(slabs: List<Slab>, side: Side, seen: Viewport) -> Relief {
+  Relief { surface: paving.pave(slabs, List.filled(slabs.size, false), side, seen: seen) }
 }
 
 // `barks` has a color for each branch.
@@ -30,4 +31,8 @@ export fn of_trench(
 
 export fn picture(relief: Relief, light: Light) -> List<u8> {
   lighting.shine(relief.surface, light)
+}
+
+export fn close_up(part: Relief, whole: Relief, light: Light) -> List<u8> {
+  lighting.shine_on_part(part.surface, whole.surface, light)
 }

@@ -7,8 +7,9 @@ import ./hand
 import ./lamp { Lamp }
 import ./marks
 import ./picture
-import ./plane { floor_middle, floor_width }
+import ./plane { Point, floor_middle, nearest_on_floor }
 import ./roots
+import ./zooming
 
 pub view Stage() {
   <div class="stage">
@@ -29,7 +30,7 @@ pub view Stage() {
       on.keyup={hand.release_key()}
       on.blur={hand.release_key()}
     >
-      <svg viewBox="0 0 {floor_width} {floor_width}" aria-hidden="true"><Trunk/></svg>
+      <Trunk/>
       <canvas
         class="tiles"
         role="img"
@@ -47,31 +48,49 @@ pub view Stage() {
       } else {
         <canvas class="marks" on.mount={await marks.follow_chalk(element)}></canvas>
       }
-      <svg viewBox="0 0 {floor_width} {floor_width}" aria-hidden="true">
-        if not game.shows_roots { <Lamp/> }
-        if hand.tip is some(tip) and not hand.reaches_for_lamp {
-          <circle class="tip" cx={tip.x} cy={tip.y} r={stroke_radius}/>
-        }
-      </svg>
+      if not game.shows_roots {
+        <Standing at={lamp.at}><Lamp/></Standing>
+      }
+      if hand.tip is some(tip) and not hand.reaches_for_lamp {
+        <Standing at={tip}><circle class="tip" r={stroke_radius}/></Standing>
+      }
     </div>
   </div>
 }
 
+// Draws something at a place on the floor, at the same size on the screen whatever the zoom. It may
+// overhang the frame, unless that place is out of view.
+view Standing(at: Point, children: view()) {
+  live seen = zooming.seen
+
+  <svg
+    viewBox="{@seen.corner.x} {@seen.corner.y} {@seen.width()} {@seen.width()}"
+    class.clipped={@seen.is_zoomed() and not @seen.shows(at)}
+    aria-hidden="true"
+  >
+    <g transform="translate({at.x} {at.y})">
+      <g transform="scale({1.0 / @seen.zoom})">children()</g>
+    </g>
+  </svg>
+}
+
 // The tree stands just outside the mosaic, where its main root goes under.
 view Trunk() {
-  live at = roots.entry(game.yard.branches)
+  live at = nearest_on_floor(roots.entry(game.yard.branches))
   live outward = @at - floor_middle
   live quarter_turns = (@outward.y.atan2(@outward.x).to_degrees() / 90.0).round()
 
-  <g transform="translate({@at.x} {@at.y}) rotate({90.0 * @quarter_turns})">
-    for angle in [-78, -52, 54, 80] {
-      <path
-        class="leaf"
-        transform="rotate({angle}) translate({if angle.abs() > 60 { 1.5 } else { 0.3 }} 0)"
-        d="M 0 0 Q 1.4 -1.2 2.8 0 Q 1.4 1.2 0 0 H 2.2"
-      />
-    }
-    <circle class="bark" r="1.7"/>
-    for ring in [3, 2, 1] { <circle class="wood" r={0.45 * F64(ring)}/> }
-  </g>
+  <Standing at={@at}>
+    <g transform="rotate({90.0 * @quarter_turns})">
+      for angle in [-78, -52, 54, 80] {
+        <path
+          class="leaf"
+          transform="rotate({angle}) translate({if angle.abs() > 60 { 1.5 } else { 0.3 }} 0)"
+          d="M 0 0 Q 1.4 -1.2 2.8 0 Q 1.4 1.2 0 0 H 2.2"
+        />
+      }
+      <circle class="bark" r="1.7"/>
+      for ring in [3, 2, 1] { <circle class="wood" r={0.45 * F64(ring)}/> }
+    </g>
+  </Standing>
 }

@@ -1,5 +1,5 @@
-// What's in view of the floor as a square grid of pixels, each with a height and a color, before any
-// light falls.
+// What's in view of the floor as a square grid of pixels, each with a height and a color, before
+// any light falls.
 import shading { Rgb, mix }
 import ./plane { Point, point }
 import ./viewport { Viewport, whole_floor }
@@ -68,5 +68,9 @@ pub fn Surface.height_at(self, at: Point) -> F32 {
   (column, row) = (grid.x.to_int_clamped(0, @side - 2), grid.y.to_int_clamped(0, @side - 2))
   (across, down) = (F32(grid.x - F64(column)), F32(grid.y - F64(row)))
   (above, below) = (row * @side + column, (row + 1) * @side + column)
-  mix(mix(@heights[above], @heights[above + 1], across), mix(@heights[below], @heights[below + 1], across), down)
+  mix(
+    mix(@heights[above], @heights[above + 1], across),
+    mix(@heights[below], @heights[below + 1], across),
+    down,
+  )
 }

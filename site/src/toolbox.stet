@@ -3,6 +3,7 @@ import icons { Icon }
 import ./buttons { IconButton }
 import ./game
 import ./hand { Tool }
+import ./kneeling { Kneeling }
 import ./lamp
 import ./moves
 
@@ -13,10 +14,12 @@ table advice(tool: Tool) -> Str {
 }
 
 pub view Toolbox() {
-  <p class="lede">
-    "The {game.yard.plot.tree.name} at the edge of this floor has pushed its roots under the sea. "
-    "Find them by lamplight, and chalk where they run."
-  </p>
+  <Kneeling>
+    <p class="lede">
+      "The {game.yard.plot.tree.name} at the edge of this floor has pushed its roots under the sea. "
+      "Find them by lamplight, and chalk where they run."
+    </p>
+  </Kneeling>
   <div class="tools" role="group" aria-label="Tools">
     for tool in Tool.all {
       <button aria-pressed={hand.tool == tool} on.click={hand.choose(tool)}>

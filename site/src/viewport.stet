@@ -4,12 +4,12 @@ import ./plane { Point, floor_middle, floor_width, point }
 
 pub const closest_zoom = 4.0
 
-// `corner` is the place on the floor that's at the frame's top left.
-pub type Viewport { pub readonly zoom: F64, pub readonly corner: Point }
-  // The zoom is from 1× to 4×, and the view stops at the floor's edges.
-  claim 1.0 <= @zoom <= 4.0
-  claim 0.0 <= @corner.x <= 42.0 - 42.0 / @zoom
-  claim 0.0 <= @corner.y <= 42.0 - 42.0 / @zoom
+// `corner` is the place on the floor that's at the frame's top left. The view stops at the floor's
+// edges.
+pub data Viewport { zoom: F64, corner: Point }
+  where 1.0 <= zoom <= 4.0
+    and 0.0 <= corner.x <= 42.0 - 42.0 / zoom
+    and 0.0 <= corner.y <= 42.0 - 42.0 / zoom
 
 pub const whole_floor = Viewport { zoom: 1.0, corner: point(0, 0) }
 

@@ -1,0 +1,26 @@
+// What this tab has in view. It's never saved.
+import ./plane { Point, floor_middle }
+import ./viewport { Viewport, whole_floor }
+
+pub var seen = whole_floor
+
+// This catches up with `seen` once that has stopped moving.
+pub var settled = whole_floor
+
+// A slow device can take longer than the wait over one frame, so this waits for a frame as well.
+task settle {
+  run while @settled != @seen
+  restart on @seen
+
+  await sleep(80ms)
+  _ = await Window.next_frame()
+  @settled = @seen
+}
+
+pub fn reset() { @seen = whole_floor }
+
+pub fn zoom_in() { @seen = @seen.zoomed(2.0, floor_middle) }
+pub fn zoom_out() { @seen = @seen.zoomed(0.5, floor_middle) }
+
+// `reach` is how much of the frame to show all round it.
+pub fn reveal_place(at: Point, reach: F64) { @seen = @seen.revealing(at, reach / @seen.zoom) }
