@@ -119,12 +119,31 @@ h1 {
 
 .notebook { width: 38rem; }
 
-/* The zoom buttons, beside a part of the panel. */
+/* The zoom buttons and the plan, beside a part of the panel. Nothing moves when the plan appears. */
 
-.kneeling { display: flex; align-items: center; gap: 0.5rem; }
+.kneeling { display: flex; align-items: center; gap: 0.6rem; min-height: 6rem; }
 .kneeling > :first-child { flex: 1; }
+.kneeling:has(.plan) .lede { font-size: 0.9rem; line-height: 1.25; }
 .zoom-buttons { display: grid; gap: 0.4rem; }
 .zoom-buttons button { border: 1px solid var(--rule); background: #1e1915; }
+
+.plan { display: block; margin: 0; }
+.plan figcaption { margin: 0; font-size: 0.8rem; line-height: 1rem; text-align: center; color: var(--dim); }
+
+.plan svg {
+  display: block;
+  width: 5rem;
+  height: 5rem;
+  overflow: visible;
+  background: #2b241e;
+  box-shadow: 0 0 0 1px #5a4d40;
+  cursor: pointer;
+  touch-action: none;
+}
+
+.plan-view { fill: #fff2; stroke: var(--cream); stroke-width: 0.6; }
+.plan-tree { fill: #6f9a52; stroke: #24361c; stroke-width: 0.5; }
+.plan-lamp { fill: #fff3cf; stroke: #f2b45580; stroke-width: 2; }
 
 /* The results. */
 
@@ -289,5 +308,6 @@ h1 {
   .tools { order: -1; }
   .tools button { flex-direction: row; height: 3rem; }
   .lede { font-size: 1.05rem; }
-  .signs { order: 1; }
+  .advice, .onward { order: 1; }
+  .signs { order: 2; }
 }

@@ -1,4 +1,6 @@
-// Turns what the pointer and the keys do on the floor into moves of the lamp and strokes of chalk.
+// Turns what the pointer and the keys do on the floor into moves of the lamp, strokes of chalk and
+// changes of the view.
+import extra/gestures
 import ./courtyard { stroke_radius }
 import ./game
 import ./lamp
@@ -13,13 +15,16 @@ pub table Tool | label: Str {
 }
 
 // A lamp that's picked up keeps its `offset` from the pointer, so that it doesn't jump.
-type Grip = on_lamp(offset: Point) | stroking
+type Grip = on_lamp(offset: Point) | stroking | sliding
 
 // `in_frame` and `on_floor` are where the pointer last was.
 data Drag { pointer: Int, grip: Grip, in_frame: Point, on_floor: Point }
 
 // When the view moves, the pointer stays where it is in the frame, and the keys' tool on the floor.
 type Aim = by_pointer(in_frame: Point) | by_keys(on_floor: Point)
+
+const main_button = 0
+const right_button = 2
 
 var picked = Tool.lamp
 
@@ -35,9 +40,10 @@ pub live tip = @aim.map(aim => match aim {
   :by_keys(at) => at
 })
 
-// The pointer can pick the lamp up whichever tool is chosen.
-pub live reaches_for_lamp = match @drag {
-  some(drag) => drag.grip is :on_lamp(_)
+// Whether the hand is on the lamp or the floor itself, and not on the chalk or the sponge. The
+// pointer can pick the lamp up whichever tool is chosen.
+pub live is_grabbing = match @drag {
+  some(drag) => drag.grip != :stroking
   none => @tool == :lamp or (@aim is some(:by_pointer(at)) and is_on_lamp(at))
 }
 
@@ -46,7 +52,7 @@ pub fn choose(chosen: Tool) {
   @picked = chosen
 }
 
-fn place_in_frame(event: PointerEvent) -> Point {
+pub fn place_in_frame(event: PointerEvent) -> Point {
   point(event.x, event.y) * (floor_width / event.width)
 }
 
@@ -55,22 +61,21 @@ fn is_on_lamp(in_frame: Point) -> Bool {
   distance(in_frame, zooming.seen.in_frame(lamp.at) + point(0.8, 1.0)) < 2.3
 }
 
-fn grip_at(in_frame: Point) -> Grip {
+// At 1× there's nowhere to slide, so the right button is left to the browser's menu.
+fn grip_at(in_frame: Point, button: Int) -> Grip? {
+  if button == right_button and zooming.seen.is_zoomed() { return Grip.sliding }
+  if button != main_button { return none }
   if is_on_lamp(in_frame) { return :on_lamp(lamp.at - zooming.seen.on_floor(in_frame)) }
   if @tool == :lamp { :on_lamp(point(0, 0)) } else { :stroking }
 }
 
 // The first finger has the floor until it lifts, so a second one can't drag a line across it.
 pub fn press(event: PointerEvent) {
-  if event.button != 0 or (@drag is some(drag) and drag.pointer != event.id) { return }
-  let_go()
+  if @drag is some(drag) and drag.pointer != event.id { return }
   in_frame = place_in_frame(event)
-  @drag = Drag {
-    pointer: event.id,
-    grip: grip_at(in_frame),
-    in_frame,
-    on_floor: zooming.seen.on_floor(in_frame),
-  }
+  grip = grip_at(in_frame, event.button) else return
+  let_go()
+  @drag = Drag { pointer: event.id, grip, in_frame, on_floor: zooming.seen.on_floor(in_frame) }
 
   move(event)
 }
@@ -91,9 +96,15 @@ pub fn move(event: PointerEvent) {
   match last.grip {
     :on_lamp(offset) => lamp.move_to(at + offset)
     :stroking => game.stroke(last.on_floor, at, @tool == :sponge)
+    :sliding => zooming.slide(last.on_floor, in_frame)
   }
 
-  @drag = Drag { ..last, in_frame, on_floor: at }
+  @drag = Drag { ..last, in_frame, on_floor: zooming.seen.on_floor(in_frame) }
+}
+
+pub fn turn_wheel(event: PointerEvent) {
+  event.prevent_default()
+  zooming.zoom_by(gestures.wheel(event, always_zooms: true).scale, place_in_frame(event))
 }
 
 pub fn release(event: PointerEvent) {

@@ -154,3 +154,29 @@ pub fn chalked_tiles(tab: BrowserTab) -> List<Int> {
   entry = json.decode<Notebook>(text).entry(Plot {}) else return []
   entry.chalked.sorted()
 }
+
+// Rolls the wheel over the middle of something on the floor, until the zoom is at its limit.
+pub fn wheel_in_over(tab: BrowserTab, selector: Str) {
+  for _ in 0..20 {
+    if tab.is_enabled("Zoom in") { tab.scroll_by(css(selector), 0, -120) }
+  }
+
+  wait(200ms)
+}
+
+// Presses the plan at a place on the floor, and holds it.
+pub fn press_plan(tab: BrowserTab, at: Point) {
+  tab.point_at(css(".plan svg"), at.x, at.y)
+  tab.pointer_down()
+}
+
+pub fn center_view(tab: BrowserTab, at: Point) {
+  press_plan(tab, at)
+  tab.pointer_up()
+}
+
+// The pointer goes by whole pixels, so a view that it has chosen is only this exact.
+pub fn is_viewing(tab: BrowserTab, edges: [F64], within: F64 = 0.06) -> Bool {
+  shown = view_edges(tab)
+  [0, 1, 2, 3].all(i => shown[i].is_near(edges[i], within))
+}

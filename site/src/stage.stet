@@ -20,12 +20,14 @@ pub view Stage() {
       aria-label="The floor. The arrow keys move what you hold, and Space or Shift uses it."
       tabindex="0"
       class.by-day={game.shows_roots}
-      class.grabs={hand.reaches_for_lamp}
+      class.grabs={hand.is_grabbing}
       on.pointerdown={hand.press(event)}
       on.pointermove={hand.move(event)}
       on.pointerup={hand.release(event)}
       on.pointercancel={hand.release(event)}
       on.pointerleave={hand.leave()}
+      on.wheel={hand.turn_wheel(event)}
+      on.contextmenu={if zooming.seen.is_zoomed() { event.prevent_default() }}
       on.keydown={hand.press_key(event)}
       on.keyup={hand.release_key()}
       on.blur={hand.release_key()}
@@ -51,7 +53,7 @@ pub view Stage() {
       if not game.shows_roots {
         <Standing at={lamp.at}><Lamp/></Standing>
       }
-      if hand.tip is some(tip) and not hand.reaches_for_lamp {
+      if hand.tip is some(tip) and not hand.is_grabbing {
         <Standing at={tip}><circle class="tip" r={stroke_radius}/></Standing>
       }
     </div>
