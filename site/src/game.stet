@@ -61,6 +61,9 @@ pub fn end_stroke() {
   if not step.is_empty() { @history.record(replace(edit @last_step, step)) }
 }
 
+// Takes back the stroke that's under way, as if it had never been.
+pub fn drop_stroke() { @under_way.clear() }
+
 pub fn wash() {
   end_stroke()
   @under_way = Map.of(@chalk.keys(), tile => (tile, false))

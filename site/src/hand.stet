@@ -4,6 +4,7 @@ import extra/gestures
 import ./courtyard { stroke_radius }
 import ./game
 import ./lamp
+import ./pinch
 import ./plane { Point, distance, floor_width, nearest_on_floor, point }
 import ./roots
 import ./zooming
@@ -20,8 +21,15 @@ type Grip = on_lamp(offset: Point) | stroking | sliding
 // `in_frame` and `on_floor` are where the pointer last was.
 data Drag { pointer: Int, grip: Grip, in_frame: Point, on_floor: Point }
 
+// A finger that could still be the first of a pinch, by where it landed and its latest event, and
+// the lamp as it was before.
+data Landing { pixel: Point, finger: PointerEvent, lamp_at: Point, lamp_had_moved: Bool }
+
 // When the view moves, the pointer stays where it is in the frame, and the keys' tool on the floor.
 type Aim = by_pointer(in_frame: Point) | by_keys(on_floor: Point)
+
+// A finger that has moved this many pixels is drawing, and can't start a pinch.
+const pinch_slack = 10.0
 
 const main_button = 0
 const right_button = 2
@@ -33,6 +41,7 @@ pub live tool = if game.is_lifted { Tool.lamp } else { @picked }
 
 var aim: Aim? = none
 var drag: Drag? = none
+var landing: Landing? = none
 
 // Where the hand is over the floor, whether or not it's pressing.
 pub live tip = @aim.map(aim => match aim {
@@ -69,19 +78,46 @@ fn grip_at(in_frame: Point, button: Int) -> Grip? {
   if @tool == :lamp { :on_lamp(point(0, 0)) } else { :stroking }
 }
 
-// The first finger has the floor until it lifts, so a second one can't drag a line across it.
+// Unless a second finger starts a pinch, the first has the floor until it lifts, so that the second
+// can't drag a line across it.
 pub fn press(event: PointerEvent) {
+  if event.touch and @landing is some(first) { start_pinch(copy first) }
+  if pinch.is_on { return pinch.press(event) }
   if @drag is some(drag) and drag.pointer != event.id { return }
   in_frame = place_in_frame(event)
   grip = grip_at(in_frame, event.button) else return
   let_go()
+  if event.touch {
+    @landing = Landing {
+      pixel: point(event.x, event.y),
+      finger: event,
+      lamp_at: lamp.at,
+      lamp_had_moved: lamp.has_moved,
+    }
+  }
+
   @drag = Drag { pointer: event.id, grip, in_frame, on_floor: zooming.seen.on_floor(in_frame) }
 
   move(event)
 }
 
+// Whatever the first finger did is taken back.
+fn start_pinch(first: Landing) {
+  game.drop_stroke()
+  lamp.put_back(first.lamp_at, first.lamp_had_moved)
+  let_go()
+  @aim = none
+  pinch.press(first.finger)
+}
+
 pub fn move(event: PointerEvent) {
+  if pinch.is_on { return pinch.move(event) }
   if @drag is some(drag) and drag.pointer != event.id { return }
+  if edit @landing is some(first) {
+    first.finger = event
+    if distance(point(event.x, event.y), first.pixel) >= pinch_slack { @landing = none }
+  }
+
   in_frame = place_in_frame(event)
   at = zooming.seen.on_floor(in_frame)
   @aim = :by_pointer(in_frame)
@@ -108,6 +144,7 @@ pub fn turn_wheel(event: PointerEvent) {
 }
 
 pub fn release(event: PointerEvent) {
+  pinch.release(event)
   if @drag?.pointer == event.id { let_go() }
 }
 
@@ -124,7 +161,7 @@ table step_of(key: Str) -> Point? {
 
 // The chalk starts at the tree. It touches the floor with Space, or while Shift is held.
 pub fn press_key(event: KeyEvent) {
-  if game.shows_roots or event.ctrl or event.alt or event.meta { return }
+  if game.shows_roots or pinch.is_on or event.ctrl or event.alt or event.meta { return }
   step = (step_of(event.key) else return) * (1.0 / zooming.seen.zoom)
   event.prevent_default()
   if @tool == :lamp {
@@ -147,6 +184,8 @@ pub fn release_key() {
 
 pub fn let_go() {
   @drag = none
+  @landing = none
+  pinch.stop()
   game.end_stroke()
 }
 

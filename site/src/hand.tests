@@ -52,11 +52,12 @@ test "undo takes back a wash or a whole stroke, and skips one that changed nothi
   expect shows_mark(tab, yard, point(20, 16))
 }
 
-test "a second finger draws nothing, and a stroke that's interrupted is kept and can be undone" {
+test "a late second finger draws nothing, and a stroke that's interrupted is kept and can be undone" {
   yard = Courtyard(Plot {})
   tab = open_with_chalk()
   unit = in_pixels(tab, point(1, 1)).x
   tab.finger_down(css(".floor"), 10.0 * unit, 10.0 * unit)
+  tab.finger_move(css(".floor"), 11.0 * unit, 10.0 * unit)
   tab.finger_down(css(".floor"), 30.0 * unit, 20.0 * unit, finger: 2)
   tab.finger_move(css(".floor"), 34.0 * unit, 20.0 * unit, finger: 2)
   tab.finger_up(finger: 2)

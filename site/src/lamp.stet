@@ -26,6 +26,11 @@ pub fn move_to(place: Point) {
   @has_moved = true
 }
 
+pub fn put_back(place: Point, had_moved: Bool) {
+  @at = place
+  @has_moved = had_moved
+}
+
 // A clay oil lamp from above, with its flame at the origin.
 pub view Lamp() {
   <g class="lamp">

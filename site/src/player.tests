@@ -180,3 +180,11 @@ pub fn is_viewing(tab: BrowserTab, edges: [F64], within: F64 = 0.06) -> Bool {
   shown = view_edges(tab)
   [0, 1, 2, 3].all(i => shown[i].is_near(edges[i], within))
 }
+
+pub fn finger_down(tab: BrowserTab, finger: Int, pixels: Point) {
+  tab.finger_down(css(".floor"), pixels.x, pixels.y, finger: finger)
+}
+
+pub fn finger_move(tab: BrowserTab, finger: Int, pixels: Point) {
+  tab.finger_move(css(".floor"), pixels.x, pixels.y, finger: finger)
+}

@@ -17,6 +17,7 @@ task settle {
   @settled = @seen
 }
 
+pub fn show(chosen: Viewport) { @seen = chosen }
 pub fn reset() { @seen = whole_floor }
 
 pub fn zoom_in() { zoom_by(2.0, floor_middle) }
