@@ -202,9 +202,11 @@ h1 {
   user-select: none;
 }
 
-.floor.by-day { pointer-events: none; }
 .floor.grabs { cursor: grab; }
 .floor.grabs:active { cursor: grabbing; }
+
+/* There's nothing to drag on the roots at 1×, so one finger scrolls the page, and two still pinch. */
+.floor.by-day:not(.zoomed) { cursor: auto; touch-action: pan-x pan-y; }
 
 .floor canvas,
 .floor > svg,
@@ -241,6 +243,7 @@ h1 {
 }
 
 .excavation.put-away { visibility: hidden; }
+.zoomed .excavation { overflow: clip; }
 
 .excavation li {
   position: absolute;

@@ -2,11 +2,14 @@
 import browser
 import ./game
 import ./lifting
-import ./plane { floor_width }
+import ./picture { Easel }
+import ./plane { Point, floor_width }
 import ./report { Report, in_millimeters }
 import ./trench
+import ./zooming
 
-fn percent(coordinate: F64) -> F64 { 100.0 * coordinate / floor_width }
+// How far across and down the frame a place on the floor is.
+fn percent(at: Point) -> Point { zooming.seen.in_frame(at) * (100.0 / floor_width) }
 
 pub view Excavation(report: Report) {
   var is_uncovered = false
@@ -19,8 +22,10 @@ pub view Excavation(report: Report) {
       aria-label="The roots, uncovered"
       on.mount={
         outcomes = report.branches.map(it => it.outcome(report.tally))
-        await lifting.uncover(element, copy game.yard, outcomes)
+        easel = Easel.on(element, lifting.uncovered(game.yard, outcomes)) else return
+        await lifting.uncover(easel, copy game.yard)
         @is_uncovered = true
+        await picture.keep_painted(easel)
       }
     ></canvas>
     if @is_uncovered { <Labels report={report}/> }
@@ -31,7 +36,7 @@ view Labels(report: Report) {
   live places = trench.label_places(game.yard.branches)
 
   if report.shallowest() is some(least) and trench.ring_place(game.yard, least) is some(at) {
-    <span class="ring" style.left="{percent(at.x)}%" style.top="{percent(at.y)}%"></span>
+    <span class="ring" style.left="{percent(at).x}%" style.top="{percent(at).y}%"></span>
   }
   <ul aria-label="Branches">
     for finding in report.branches {
@@ -39,8 +44,8 @@ view Labels(report: Report) {
       outcome = finding.outcome(report.tally)
       <li
         class="branch-{outcome.name}"
-        style.left="{percent(place.x)}%"
-        style.top="{percent(place.y)}%"
+        style.left="{percent(place).x}%"
+        style.top="{percent(place).y}%"
       >
         match outcome {
           :found => "✓ {in_millimeters(finding.bulge)}"

@@ -1,9 +1,11 @@
-import test_tabs { BrowserTab, css, wait }
+import test_tabs { BrowserTab, css, open_blank_tab, wait }
 import ./courtyard { Courtyard, Plot }
 import ./ground { Bed }
-import ./plane { point }
+import ./plane { Point, distance, point }
 import ./player {
-  color_on, crest_of, drag_along, lamp_place, open_floor, ringed_tiles, trace_and_lift,
+  center_view, click_zoom, color_on, credit, crest_of, drag_along, exact_lamp_place, finger_down,
+  finger_move, is_viewing, lamp_place, lift_with, open_floor, point_to, ringed_tiles, tiles_where,
+  trace_and_lift, view_edges, wheel_in_over,
 }
 
 with test_tabs
@@ -89,4 +91,122 @@ test "going from one lifted floor to another with fewer branches shows that floo
   tab.click("Fig bold")
   wait(1s)
   expect tab.count(css(".excavation li")) == 6
+}
+
+test "tapping each raised tile at 4× scores 100, and the result can be looked at closely" {
+  set_time_limit(400s)
+  yard = Courtyard(Plot {})
+  tab = open_floor()
+  tab.set_reduced_motion(true)
+  drag_along(tab, [point(38, 3)])
+  tab.click("Chalk")
+  click_zoom(tab, "Zoom in", 2)
+  raised = tiles_where(yard, bed => bed.is_raised())
+  var left = raised.map(tile => yard.slabs[tile].tile.center)
+  while left.first() is some(first) {
+    middle = copy first
+    center_view(tab, middle)
+    for at in left.filter(it => (it - middle).max_abs_component() < 4.5) {
+      point_to(tab, at)
+      tab.pointer_down()
+      tab.pointer_up()
+    }
+
+    left.retain(it => (it - middle).max_abs_component() >= 4.5)
+  }
+
+  expect raised.size == 206 and player.chalked_tiles(tab) == raised
+  tab.click("Lift the tiles")
+  wait(1s)
+  expect view_edges(tab) == [0.0, 42.0, 0.0, 42.0] and credit(tab) == ["100", "5 of 5", "1.06 mm"]
+
+  wheel_in_over(tab, ".ring")
+  edges = view_edges(tab)
+  expect is_viewing(tab, [11.56, 22.06, 19.9, 30.4]) and ringed_tiles(tab, yard) == [1087]
+  tab.click("Your tracing")
+  wait(200ms)
+  green = color_on(tab, ".marks", yard.slabs[1087].tile.center)
+  expect view_edges(tab) == edges and green.r < 150 < green.g
+  expect credit(tab) == ["100", "5 of 5", "1.06 mm"]
+  tab.click("Next floor")
+  expect view_edges(tab) == [0.0, 42.0, 0.0, 42.0]
+}
+
+// Where the middle of a label is on the floor, and its size in pixels.
+fn label_at(tab: BrowserTab, index: Size) -> (Point, Point) {
+  (floor, box) = (tab.bounding_box(css(".floor")), tab.bounding_boxes(css(".excavation li"))[index])
+  [left, right, top, _] = view_edges(tab) else panic("a view has four edges")
+  middle = point(box.x + box.width / 2.0 - floor.x, box.y + box.height / 2.0 - floor.y)
+  (point(left, top) + middle * ((right - left) / floor.width), point(box.width, box.height))
+}
+
+test "zoomed in, the roots are drawn afresh, and a label keeps its place and its size" {
+  set_time_limit(120s)
+  yard = Courtyard(Plot {})
+  tab = lift_with(yard, [0])
+  (place, size) = label_at(tab, 4)
+  click_zoom(tab, "Zoom in", 2)
+  center_view(tab, place)
+  expect distance(label_at(tab, 4).0, place) < 0.05 and distance(label_at(tab, 4).1, size) < 0.1
+
+  crest = crest_of(yard, 1)[6]
+  center_view(tab, crest)
+  wait(40ms)
+  stretched = List.filled_by(9, i => color_on(tab, ".roots", crest + point(0.1 * F64(i), 0)))
+  wait(200ms)
+  fresh = List.filled_by(9, i => color_on(tab, ".roots", crest + point(0.1 * F64(i), 0)))
+  expect fresh != stretched
+  for copper in [stretched[0], fresh[0]] { expect copper.r > copper.g + 40 and copper.g < 130 }
+}
+
+test "zooming in while the tiles are flying shows the roots at once" {
+  tab = trace_and_lift([[point(5, 5)]])
+  wait(200ms)
+  expect tab.count(css(".excavation li")) == 0
+  click_zoom(tab, "Zoom in", 1)
+  expect tab.count(css(".excavation li")) == 6
+}
+
+test "on the roots, a plain drag and the arrow keys slide the view, and leave the lamp" {
+  set_time_limit(120s)
+  tab = lift_with(Courtyard(Plot {}), [0])
+  tab.click("Your tracing")
+  lamp_before = exact_lamp_place(tab)
+  tab.click("The roots")
+  for _ in 0..2 { tab.press("+") }
+
+  drag_along(tab, [point(20, 20), point(22, 17)])
+  expect is_viewing(tab, [13.75, 24.25, 18.75, 29.25])
+  tab.press("right")
+  tab.press_in("Zoom out", "up")
+  expect is_viewing(tab, [14.75, 25.25, 17.75, 28.25])
+
+  // The arrows still go from one tab to the other, and then that's all that they do.
+  edges = view_edges(tab)
+  tab.press_in("The roots", "right")
+  expect exact_lamp_place(tab) == lamp_before
+  tab.press("left")
+  expect tab.is_visible(css(".roots")) and view_edges(tab) == edges
+}
+
+test "on a phone, the roots can be pinched, and the plan fits beside the figures" {
+  set_time_limit(120s)
+  tab = open_blank_tab()
+  tab.add_touch_screen()
+  tab.set_reduced_motion(true)
+  tab.resize(390, 800)
+  tab.visit("/")
+  for button in ["Lift the tiles", "Lift them"] { tab.click(button) }
+
+  tab.scroll_by(css(".score"), 0, -1000)
+  wait(1s)
+  parts = [css(".floor"), css(".zoom-buttons")]
+  before = parts.map(it => tab.bounding_box(it))
+  finger_down(tab, 1, point(150, 150))
+  finger_down(tab, 2, point(200, 150))
+  finger_move(tab, 2, point(250, 150))
+  expect tab.texts(css(".plan")) == ["2×"] and parts.map(it => tab.bounding_box(it)) == before
+  for box in before + [tab.bounding_box(css(".plan"))] {
+    expect box.y >= 0.0 and box.y + box.height <= 800.0
+  }
 }

@@ -1,11 +1,12 @@
 // Turns what the pointer and the keys do on the floor into moves of the lamp, strokes of chalk and
 // changes of the view.
+import browser
 import extra/gestures
 import ./courtyard { stroke_radius }
 import ./game
 import ./lamp
 import ./pinch
-import ./plane { Point, distance, floor_width, nearest_on_floor, point }
+import ./plane { Point, distance, floor_middle, floor_width, nearest_on_floor, point }
 import ./roots
 import ./zooming
 
@@ -74,6 +75,7 @@ fn is_on_lamp(in_frame: Point) -> Bool {
 fn grip_at(in_frame: Point, button: Int) -> Grip? {
   if button == right_button and zooming.seen.is_zoomed() { return Grip.sliding }
   if button != main_button { return none }
+  if game.shows_roots { return Grip.sliding }
   if is_on_lamp(in_frame) { return :on_lamp(lamp.at - zooming.seen.on_floor(in_frame)) }
   if @tool == :lamp { :on_lamp(point(0, 0)) } else { :stroking }
 }
@@ -175,6 +177,19 @@ pub fn press_key(event: KeyEvent) {
   @aim = :by_keys(to)
   zooming.reveal_place(to, stroke_radius)
   if event.shift or event.key == " " { game.stroke(from, to, @tool == :sponge) }
+}
+
+// The roots have no tool to move, so there the arrows slide the view, wherever the focus is.
+// They're left to a control that has a use for them.
+pub fn slide_by_key(event: KeyEvent) {
+  if not game.shows_roots or not zooming.seen.is_zoomed() or event.ctrl or event.alt or event.meta {
+    return
+  }
+
+  step = step_of(event.key) else return
+  if event.key == " " or browser.event_of(event.handle)?.default_prevented == true { return }
+  event.prevent_default()
+  zooming.slide(zooming.seen.on_floor(floor_middle + step * 8.0), floor_middle)
 }
 
 // This is also for when the floor loses the focus, since it then won't hear the key come up.

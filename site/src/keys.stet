@@ -25,21 +25,23 @@ var listener = shortcuts.Listener()
 var shows_help = false
 
 // The tools are put away once the tiles are up.
-live in_force = commands.filter(command => not game.is_lifted or command.id == :help)
+live in_force =
+  commands.filter(command => not game.is_lifted or command.id is :zoom_in | :zoom_out | :help)
 
 pub fn press(event: KeyEvent) {
+  hand.slide_by_key(event)
   order = @listener.press(event, @in_force + [shifted_plus]) else return
   match order {
-    :pick(tool) => {
-      hand.choose(tool)
-      Window.focus("floor")
-    }
+    :pick(tool) => hand.choose(tool)
     :undo => game.undo_stroke()
     :redo => game.redo_stroke()
     :zoom_in => zooming.zoom_in()
     :zoom_out => zooming.zoom_out()
     :help => show_help()
   }
+
+  // The arrow keys are likely to come next.
+  if order is :pick(_) | :zoom_in | :zoom_out { Window.focus("floor") }
 }
 
 pub fn show_help() { @shows_help = true }

@@ -6,12 +6,14 @@ import ./findings { Outcome }
 import ./lighting { daylight }
 import ./mosaic { Tile }
 import ./pens { Pen }
+import ./picture { Easel, Subject }
 import ./plane { distance, ease, floor_width }
 import ./relief { Relief }
 import ./roots
 import ./surface { Side }
 import ./trench
 import ./viewport { whole_floor }
+import ./zooming
 
 const seconds_before_first = 0.6
 const seconds_in_flight = 0.7
@@ -26,14 +28,16 @@ table bark(outcome: Outcome) -> Rgb {
   :too_deep => rgb(0.34, 0.3, 0.26)
 }
 
-pub fn uncover(canvas: HTMLCanvasElement, yard: Courtyard, outcomes: [Outcome]) {
-  side = pens.fitting_side(canvas)
-  pen = pens.prepare(canvas, side) else return
+pub fn uncovered(yard: Courtyard, outcomes: [Outcome]) -> Subject {
+  :roots(trench.lifted_tiles(yard), outcomes.map(bark))
+}
+
+// This is drawn at 1×, so zooming in cuts it short.
+pub fn uncover(easel: Easel, yard: Courtyard) {
+  (pen, side) = (easel.pen, easel.side)
   lifted = trench.lifted_tiles(yard)
-  barks = outcomes.map(bark)
   whole = by_day(pen, relief.of_floor(yard.slabs, side, whole_floor), side) else return
-  dug = by_day(pen, relief.of_trench(yard.slabs, lifted, yard.branches, barks, side), side)
-    else return
+  dug = by_day(pen, easel.whole, side) else return
   is_calm = Window.matches_media("(prefers-reduced-motion: reduce)")
   var flights = if is_calm { List<Flight>() } else { plan_flights(yard, lifted) }
   start = await Window.next_frame()
@@ -45,7 +49,7 @@ pub fn uncover(canvas: HTMLCanvasElement, yard: Courtyard, outcomes: [Outcome]) 
     pen.fill_style = whole
     for flight in flights { draw_flight(pen, flight, seconds) }
 
-    if flights.is_empty() { return }
+    if flights.is_empty() or zooming.seen.is_zoomed() { return }
   }
 }
 

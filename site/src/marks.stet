@@ -47,10 +47,21 @@ fn chalk_dust(pen: Pen) -> CanvasPattern? {
   pens.pattern(pen, pixels, side, grain_width * F64(side))
 }
 
-// Each verdict has a sign of its own as well as a color, for those who can't tell the colors apart.
 pub fn show_verdicts(canvas: HTMLCanvasElement, verdicts: [Verdict]) {
   pen = pens.prepare(canvas, pens.fitting_side(canvas)) else return
   pen.line_cap = :round
+  loop {
+    seen = zooming.seen
+    pens.look_through(pen, seen)
+    pen.clear_rect(0, 0, floor_width, floor_width)
+    draw_verdicts(pen, verdicts)
+    await until zooming.seen != seen
+    _ = await Window.next_frame()
+  }
+}
+
+// Each verdict has a sign of its own as well as a color, for those who can't tell the colors apart.
+fn draw_verdicts(pen: Pen, verdicts: [Verdict]) {
   for index, verdict in verdicts {
     tile = game.yard.slabs[index].tile
     match verdict {

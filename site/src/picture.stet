@@ -1,49 +1,81 @@
-// Keeps the floor's canvas up to date.
+// Keeps the canvases of the floor and of its uncovered roots up to date.
 import browser
+import shading { Rgb }
 import ./game
 import ./lamp
-import ./lighting { Light }
+import ./lighting { Light, daylight }
 import ./pens { Pen }
 import ./relief { Relief }
 import ./surface { Side }
 import ./viewport { Viewport, whole_floor }
 import ./zooming
 
+// The tiles by lamplight, or the roots by day. `barks` has a color for each branch.
+pub type Subject = tiles | roots(lifted: List<Bool>, barks: List<Rgb>)
+
+fn Subject.model(self, side: Side, seen: Viewport) -> Relief {
+  match self {
+    :tiles => relief.of_floor(game.yard.slabs, side, seen)
+    :roots(lifted, barks) =>
+      relief.of_trench(game.yard.slabs, lifted, game.yard.branches, barks, side, seen)
+  }
+}
+
 // A picture that's kept, to be stretched over the canvas while the view moves.
 type Print { sheet: OffscreenCanvas, seen: Viewport, light: Light }
 
 // `close` is the relief of the `modeled` view, which is the last one that was zoomed in and still.
-type Easel {
-  pen: Pen,
-  side: Side,
-  whole: Relief,
+pub type Easel {
+  subject: Subject,
+  pub readonly pen: Pen,
+  pub readonly side: Side,
+  pub readonly whole: Relief,
   close: Relief? = none,
   modeled: Viewport = whole_floor,
   prints: List<Print> = [],
 }
 
-pub fn keep_painted(canvas: HTMLCanvasElement) {
+pub fn Easel.on(canvas: HTMLCanvasElement, subject: Subject) -> Easel? {
   side = pens.fitting_side(canvas)
-  pen = pens.prepare(canvas, side) else return
-  var easel = Easel { pen, side, whole: relief.of_floor(game.yard.slabs, side, whole_floor) }
-  loop {
-    (light, seen) = (lamp.light, zooming.seen)
-    if is_due(easel.modeled) {
-      easel.close = relief.of_floor(game.yard.slabs, side, seen)
-      easel.modeled = seen
-      easel.prints.retain(it => it.seen == whole_floor)
-    }
+  Easel {
+    subject,
+    pen: try pens.prepare(canvas, side),
+    side,
+    whole: subject.model(side, whole_floor),
+  }
+}
 
+pub fn keep_painted(take easel: Easel) {
+  is_of_roots = easel.subject is :roots(_, _)
+  loop {
+    (light, seen) = (light_on(is_of_roots), zooming.seen)
+    if is_due(is_of_roots, easel.modeled) { easel.model(seen) }
     easel.paint(light, seen)
     modeled = easel.modeled
-    await until lamp.light != light or zooming.seen != seen or is_due(modeled)
+    await until light_on(is_of_roots) != light
+      or zooming.seen != seen
+      or is_due(is_of_roots, modeled)
     _ = await Window.next_frame()
   }
 }
 
-// Modeling a view takes several frames, so it waits for the view to stop moving.
-fn is_due(modeled: Viewport) -> Bool {
-  zooming.seen.is_zoomed() and zooming.settled == zooming.seen and modeled != zooming.seen
+fn light_on(is_of_roots: Bool) -> Light {
+  if is_of_roots { daylight } else { lamp.light }
+}
+
+// Modeling a view takes several frames, so it waits until the view is still and the canvas shows.
+fn is_due(is_of_roots: Bool, modeled: Viewport) -> Bool {
+  seen = zooming.seen
+  seen.is_zoomed()
+    and seen == zooming.settled
+    and seen != modeled
+    and is_of_roots == game.shows_roots
+}
+
+fn Easel.model(edit self, seen: Viewport) {
+  @close = @subject.model(@side, seen)
+  @modeled = seen
+  @prints.retain(it => it.seen == whole_floor)
 }
 
 fn Easel.paint(edit self, light: Light, seen: Viewport) {

@@ -4,7 +4,7 @@ import test_tabs { BrowserTab, TestColor, css, open_blank_tab, open_tab, wait }
 import ./courtyard { Courtyard, Plot }
 import ./ground { Bed }
 import ./notebook { Notebook }
-import ./plane { Point, distance, floor_width, point }
+import ./plane { Point, distance, point }
 
 pub fn open_floor(address: Str = "/") -> BrowserTab {
   tab = open_tab(address)
@@ -120,10 +120,11 @@ pub fn notebook_rows(tab: BrowserTab) -> List<Text> {
 // For each ring, the tile whose middle is within a pixel of the ring's.
 pub fn ringed_tiles(tab: BrowserTab, yard: Courtyard) -> List<Int> {
   floor = tab.bounding_box(css(".floor"))
-  scale = floor.width / floor_width
+  (corner, width) = view_square(tab)
+  scale = floor.width / width
   tab.bounding_boxes(css(".excavation .ring")).map(ring => {
     middle = point(ring.x + ring.width / 2.0 - floor.x, ring.y + ring.height / 2.0 - floor.y)
-    yard.slabs.find_where(slab => distance(middle, slab.tile.center * scale) < 1.0)
+    yard.slabs.find_where(slab => distance(middle, (slab.tile.center - corner) * scale) < 1.0)
       else panic("a ring is on no tile's middle")
   })
 }

@@ -22,8 +22,9 @@ export fn of_trench(
   branches: List<Branch>,
   barks: List<Rgb>,
   side: Side,
+  seen: Viewport,
 ) -> Relief {
-  var floor = paving.pave(slabs, lifted, side)
+  var floor = paving.pave(slabs, lifted, side, seen: seen)
   for index, branch in branches { earth.add_root(edit floor, branch, barks[index]) }
 
   Relief { surface: floor }

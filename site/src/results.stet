@@ -2,6 +2,7 @@
 import widgets/tabs
 import ./findings { Outcome }
 import ./game { Aspect }
+import ./kneeling { Kneeling }
 import ./moves
 import ./report { Report, in_millimeters }
 import ./sharing
@@ -25,15 +26,17 @@ pub view Results(report: Report) {
       </dd>
     </div>
   </dl>
-  <dl class="tally">
-    <div class="found"><dt>"Tiles found"</dt><dd>{@tally.found.with_commas()}</dd></div>
-    <div class="missed"><dt>"Missed"</dt><dd>{@tally.missed.with_commas()}</dd></div>
-    <div class="falsely-marked">
-      <dt>"Falsely marked"</dt>
-      <dd>{@tally.falsely_marked.with_commas()}</dd>
-    </div>
-    <div><dt>"Correctly left alone"</dt><dd>{@tally.left_alone.with_commas()}</dd></div>
-  </dl>
+  <Kneeling>
+    <dl class="tally">
+      <div class="found"><dt>"Tiles found"</dt><dd>{@tally.found.with_commas()}</dd></div>
+      <div class="missed"><dt>"Missed"</dt><dd>{@tally.missed.with_commas()}</dd></div>
+      <div class="falsely-marked">
+        <dt>"Falsely marked"</dt>
+        <dd>{@tally.falsely_marked.with_commas()}</dd>
+      </div>
+      <div><dt>"Correctly left alone"</dt><dd>{@tally.left_alone.with_commas()}</dd></div>
+    </dl>
+  </Kneeling>
   <Aspects/>
   <div class="onward">
     <button on.click={sharing.copy_challenge(game.yard.plot, report)}>"Challenge a friend"</button>

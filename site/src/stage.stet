@@ -6,7 +6,7 @@ import ./game
 import ./hand
 import ./lamp { Lamp }
 import ./marks
-import ./picture
+import ./picture { Easel }
 import ./plane { Point, floor_middle, nearest_on_floor }
 import ./roots
 import ./zooming
@@ -20,6 +20,7 @@ pub view Stage() {
       aria-label="The floor. The arrow keys move what you hold, and Space or Shift uses it."
       tabindex="0"
       class.by-day={game.shows_roots}
+      class.zoomed={zooming.seen.is_zoomed()}
       class.grabs={hand.is_grabbing}
       on.pointerdown={hand.press(event)}
       on.pointermove={hand.move(event)}
@@ -37,14 +38,14 @@ pub view Stage() {
         class="tiles"
         role="img"
         aria-label="A mosaic called {game.yard.plot.scene().title}"
-        on.mount={await picture.keep_painted(element)}
+        on.mount={await picture.keep_painted(Easel.on(element, :tiles) else return)}
       ></canvas>
       if game.outcome is some(report) {
-        // These draw once, so they start over if another tab's result replaces this one.
+        // These are given one result, so they start over if another tab's result replaces this one.
         <canvas
           key={report.verdicts}
           class="marks"
-          on.mount={marks.show_verdicts(element, report.verdicts)}
+          on.mount={await marks.show_verdicts(element, copy report.verdicts)}
         ></canvas>
         <Excavation key={report.verdicts} report={report}/>
       } else {

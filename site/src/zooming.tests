@@ -187,3 +187,13 @@ test "+ zooms in whether or not it's typed with Shift" {
   tab.press("+")
   expect view_edges(tab) == middle_at_4x
 }
+
+test "the floor that's shown opens at 1× from the notebook too" {
+  tab = open_floor()
+  tab.click("Chalk")
+  drag_along(tab, [point(5, 5)])
+  click_zoom(tab, "Zoom in", 1)
+  for button in ["Notebook", "Fig 1"] { tab.click(button) }
+
+  expect view_edges(tab) == everything
+}
