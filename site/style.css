@@ -180,6 +180,9 @@ h1 {
 
 .aspects [role="tabpanel"] { margin: 0; padding: 0.6rem 0 0; }
 .small-print { font-size: 0.78rem; line-height: 1.4; color: var(--dim); }
+.looks { padding: 0; list-style: none; color: var(--cream); }
+.looks li { display: flex; gap: 0.4rem; margin: 0; }
+.looks svg { flex: none; width: 1.1rem; height: 1lh; }
 
 /* The floor. Lengths inside its drawings are in tiles. */
 

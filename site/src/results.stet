@@ -44,7 +44,14 @@ pub view Results(report: Report) {
   </div>
 }
 
-// The colors are those of `bark`, in lifting.stet.
+// The colors of `bark`, in lifting.stet, as daylight shows them.
+table swatch(outcome: Outcome) -> Literal {
+  :found    => "rgb(218 194 145)"
+  :smudged  => "rgb(132 92 165)"
+  :missed   => "rgb(175 102 60)"
+  :too_deep => "rgb(132 118 104)"
+}
+
 table look(outcome: Outcome) -> Str {
   :found    => "Pale: found. You chalked at least half of its raised tiles."
   :smudged  => "Violet: smudged. You chalked half or more, but most of your chalk was on bare floor, so no branch is found."
@@ -71,7 +78,16 @@ view Aspects() {
     <tabs.Panel id="aspect">
       <div class="small-print">
         if game.aspect == :roots {
-          for outcome in Outcome.all { <p>{look(outcome)}</p> }
+          <ul class="looks" aria-label="The colors of the branches">
+            for outcome in Outcome.all {
+              <li>
+                <svg viewBox="0 0 3 2" aria-hidden="true">
+                  <rect width="3" height="2" rx="0.6" fill={swatch(outcome)}/>
+                </svg>
+                {look(outcome)}
+              </li>
+            }
+          </ul>
         }
         <p>{legend(game.aspect)}</p>
       </div>

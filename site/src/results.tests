@@ -112,3 +112,16 @@ test "the legend explains each look that a branch can have" {
     expect legend.contains(look)
   }
 }
+
+test "each look in the legend has a swatch of the color that such a branch is drawn in" {
+  set_time_limit(120s)
+  yard = Courtyard(Plot {})
+  (row, branch, is_scribble) = each((1, 0, false), (2, 0, true), (3, 1, false), (4, 5, false))
+  tab = lift_with(yard, player.tiles_where(yard, bed => is_scribble or bed is :root(0, _)))
+  fill = tab.attribute(css(".looks li:nth-child({row}) rect"), "fill") else panic("it has no fill")
+  shown = fill.replace("rgb(", "").replace(")", "").split(' ').list().filter_map(it => it.to_int())
+  bark = color_on(tab, ".roots", crest_of(yard, branch)[if branch == 0 { 8 } else { 6 }])
+  for i, level in [bark.r, bark.g, bark.b] { expect (level - shown[i]).abs() < 15 }
+
+  expect tab.bounding_boxes(css(".looks rect")).all(box => box.width > 12.0 and box.height > 8.0)
+}
