@@ -61,6 +61,11 @@ pub view Help() {
           "floor lowers your score."
         </p>
         <p>
+          "Zoom in to chalk or wipe single tiles. Use the buttons, + and -, the wheel or a pinch. "
+          "To slide the floor, use two fingers, drag with the right button, or press or drag on "
+          "the small plan. Once the roots are uncovered, a plain drag or the arrow keys slide them."
+        </p>
+        <p>
           "On the floor, the arrow keys move whatever you're holding. Space chalks or wipes one "
           "spot, and Shift with an arrow draws a line."
         </p>

@@ -67,3 +67,13 @@ test "chalk is kept, and can be undone, if Tab goes down before Space comes up" 
   tab.reload()
   expect chalk_count(tab) == chalked
 }
+
+test "the help explains how to zoom and slide, and lists each zoom key once" {
+  tab = open_floor()
+  tab.press("?")
+  for control in ["the wheel", "a pinch", "two fingers", "the right button", "plan"] {
+    expect tab.has_text(role(:dialog, "How to play"), control)
+  }
+
+  for label in ["Zoom in", "Zoom out"] { expect tab.count(css(".shortcuts dt", text: label)) == 1 }
+}
