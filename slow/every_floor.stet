@@ -9,7 +9,7 @@ import parallel
 import /site/src/courtyard { Courtyard, FloorNumber, Plot }
 import /site/src/crowd { Crowd }
 import /site/src/roots { Tree }
-import /site/src/viewport { Viewport, whole_floor }
+import /site/src/viewport { Viewport }
 
 table published(tree: Tree) -> u32 {
   :fig     => 305270967
@@ -26,7 +26,7 @@ fn check_taps(yard: Courtyard) {
     at = slab.tile.center
     touched = centers.near(at, 2.0)
       .filter(it => courtyard.touches(yard.slabs[it].tile, at, at, Viewport(4.0, at)))
-    if touched != [index] or not courtyard.touches(slab.tile, at, at, whole_floor) {
+    if touched != [index] {
       panic("a tap goes wrong on tile {index} of {yard.plot.tree.name} {yard.plot.number}")
     }
   }

@@ -3,8 +3,11 @@ import widgets/dialog
 import widgets/toasts
 import widgets/tooltips
 import ./game
+import ./hand
 import ./keys
+import ./lamp
 import ./masthead { Masthead }
+import ./moves
 import ./notebook { Notebook }
 import ./report { Report }
 import ./results { Results }
@@ -19,6 +22,13 @@ claim never uses Report.new except [Notebook.outcome_of, Notebook.lift]
 
 // And nothing else writes to the browser's storage, where it could replace the notebook.
 claim never uses Storage.set except [saving.touch, saving.lift, saving.revise, saving.note_visit]
+
+// Only a tool that's dragged or worked by its keys draws or moves the lamp. A pinch can put the
+// lamp back, and a new floor gives it a new place.
+claim never uses game.stroke except [hand.drag_tool, hand.press_key]
+claim never uses lamp.move_to except [hand.drag_tool, hand.press_key]
+claim never uses lamp.put_back except [hand.start_pinch]
+claim never uses lamp.reset except [moves.go_to]
 
 view Page() {
   <main class="dark" on.keydown={keys.press(event)}>

@@ -80,6 +80,14 @@ pub fn Courtyard.tiles_along(
   to: Point,
   seen: Viewport = whole_floor,
 ) -> List<Size> {
+  claim every index in result { index < @slabs.size }
+  claim every index, slab in @slabs { result.has(index) == touches(slab.tile, from, to, seen) }
+
+  // Zoomed in, no tile is touched that lies past an edge of the view, wherever the stroke goes.
+  claim if seen.zoom > 1.0 {
+    every index in result { not is_past_an_edge(@slabs[index].tile, seen) }
+  }
+
   var touched = List<Size>()
   for index, slab in @slabs {
     if touches(slab.tile, from, to, seen) { touched.push(index) }
@@ -88,9 +96,24 @@ pub fn Courtyard.tiles_along(
   touched
 }
 
+spec fn is_past_an_edge(tile: Tile, seen: Viewport) -> Bool {
+  (every it in tile.corners { it.x < seen.corner.x })
+    or (every it in tile.corners { it.y < seen.corner.y })
+    or (every it in tile.corners { it.x > seen.corner.x + 42.0 / seen.zoom })
+    or (every it in tile.corners { it.y > seen.corner.y + 42.0 / seen.zoom })
+}
+
 // Zoomed in, the chalk can be narrower than a tile, so it also takes those that it passes over.
 pub fn touches(tile: Tile, from: Point, to: Point, seen: Viewport) -> Bool {
-  is_reached = distance_to_segment(tile.center, from, to) < stroke_radius / seen.zoom
-    or (seen.is_zoomed() and plane.overlap([from, to], tile.corners))
-  is_reached and seen.shows_any_of(tile.corners)
+  spec gap = distance_to_segment(tile.center, from, to)
+  claim if seen.zoom == 1.0 { result == (gap < 1.1) }
+  claim if seen.zoom > 1.0 {
+    result
+      == (seen.shows_any_of(tile.corners)
+        and (gap < 1.1 / seen.zoom or plane.overlap([from, to], tile.corners)))
+  }
+
+  is_near = distance_to_segment(tile.center, from, to) < stroke_radius / seen.zoom
+  if not seen.is_zoomed() { return is_near }
+  seen.shows_any_of(tile.corners) and (is_near or plane.overlap([from, to], tile.corners))
 }

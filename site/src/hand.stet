@@ -99,7 +99,6 @@ pub fn press(event: PointerEvent) {
   }
 
   @drag = Drag { pointer: event.id, grip, in_frame, on_floor: zooming.seen.on_floor(in_frame) }
-
   move(event)
 }
 
@@ -131,16 +130,21 @@ pub fn move(event: PointerEvent) {
     return
   }
 
-  match last.grip {
-    :on_lamp(offset) => lamp.move_to(at + offset)
-    :stroking => game.stroke(last.on_floor, at, @tool == :sponge)
-    :sliding => zooming.slide(last.on_floor, in_frame)
-  }
-
+  if last.grip == :sliding { zooming.slide(last.on_floor, in_frame) } else { drag_tool(last, at) }
   @drag = Drag { ..last, in_frame, on_floor: zooming.seen.on_floor(in_frame) }
 }
 
+fn drag_tool(last: Drag, to: Point) {
+  if last.grip is :on_lamp(offset) {
+    lamp.move_to(to + offset)
+  } else {
+    game.stroke(last.on_floor, to, @tool == :sponge)
+  }
+}
+
 pub fn turn_wheel(event: PointerEvent) {
+  claim never uses Storage
+
   event.prevent_default()
   zooming.zoom_by(gestures.wheel(event, always_zooms: true).scale, place_in_frame(event))
 }
@@ -182,6 +186,8 @@ pub fn press_key(event: KeyEvent) {
 // The roots have no tool to move, so there the arrows slide the view, wherever the focus is.
 // They're left to a control that has a use for them.
 pub fn slide_by_key(event: KeyEvent) {
+  claim never uses Storage
+
   if not game.shows_roots or not zooming.seen.is_zoomed() or event.ctrl or event.alt or event.meta {
     return
   }

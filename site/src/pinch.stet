@@ -20,6 +20,8 @@ pub fn press(event: PointerEvent) {
 }
 
 pub fn move(event: PointerEvent) {
+  claim never uses Storage
+
   motion = @fingers.move(event) else return
   if motion.pointer_count < 2 { return }
   per_pixel = floor_width / event.width

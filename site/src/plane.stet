@@ -34,7 +34,7 @@ pub fn overlap(a: [Point], b: [Point]) -> Bool {
   not is_beyond_a_side(a, b) and not is_beyond_a_side(b, a)
 }
 
-fn is_beyond_a_side(shape: [Point], other: [Point]) -> Bool {
+pub fn is_beyond_a_side(shape: [Point], other: [Point]) -> Bool {
   for i, corner in other {
     side = other[(i + 1) % other.size] - corner
     if shape.all(at => side.cross(at - corner) < 0.0) { return true }

@@ -22,10 +22,17 @@ pub fn reset() { @seen = whole_floor }
 
 pub fn zoom_in() { zoom_by(2.0, floor_middle) }
 pub fn zoom_out() { zoom_by(0.5, floor_middle) }
-pub fn zoom_by(factor: F64, in_frame: Point) { @seen = @seen.zoomed(factor, in_frame) }
+
+pub fn zoom_by(factor: F64, in_frame: Point) {
+  claim never uses Storage
+
+  @seen = @seen.zoomed(factor, in_frame)
+}
 
 // Slides a place on the floor to a place in the frame.
 pub fn slide(on_floor: Point, in_frame: Point) {
+  claim never uses Storage
+
   @seen = Viewport(@seen.zoom, on_floor, in_frame: in_frame)
 }
 

@@ -197,3 +197,11 @@ test "the floor that's shown opens at 1× from the notebook too" {
 
   expect view_edges(tab) == everything
 }
+
+test "a lifted floor keeps its view when another tab saves" {
+  set_time_limit(120s)
+  tab = player.lift_with(Courtyard(Plot {}), [0])
+  click_zoom(tab, "Zoom in", 2)
+  open_floor().click("Olive subtle")
+  expect view_edges(tab) == middle_at_4x
+}
