@@ -79,7 +79,7 @@ Three rules always hold:
 The others are these:
 
 - The zoom runs from 1×, the whole floor, to 4×, and the view stops at the floor's edges. The
-  buttons and keys double or halve it about the view's middle, and the wheel zooms about the pointer.
+  buttons and keys double or halve it about the view's middle. The wheel zooms about the pointer.
 - The chalk and the sponge touch each tile whose center is within 1.1 ÷ zoom tile widths of the
   stroke. Above 1×, they also touch each tile that the stroke passes over.
 - The lamp, the area that picks it up, the chalk's grain, an arrow key's step, the tree, the labels
@@ -92,15 +92,16 @@ The others are these:
   what the first did. Nothing draws or slides while only one of them is down, and a finger that
   joins that one pinches again. Any other extra finger is ignored.
 - A stroke or a drag of the lamp ends if the view moves the floor out from under the pointer.
+- The right button opens the browser's menu only at 1×, where there's nowhere to slide.
 - Undo, Redo and "Wash off" act on the whole floor, and leave the view alone.
 - Lifting the tiles, in any tab, and opening a floor both return to 1×. Switching between "The
-  roots" and "Your tracing" keeps the view.
+  roots" and "Your tracing" keeps the view. Zooming in while the tiles fly up skips the rest of that.
 - Each tab has its own view, which isn't saved, or put in the address or the challenge.
 
 ## What's proved
 
-These hold for every floor and every set of chalked tiles. They're about the report that the page
-draws its results from. No proof covers the drawing itself, or which tiles a stroke chalks.
+These hold for every floor and every set of chalked tiles. Most are about the report that the page
+draws its results from. No proof covers the drawing itself, or where the pointer is on the floor.
 
 - **Tiles.** Each gets the one verdict in the table of tiles. Each of the four counts is the number
   of tiles with that verdict, and the score is exactly the formula.
@@ -128,6 +129,15 @@ draws its results from. No proof covers the drawing itself, or which tiles a str
   floor's report, and changes no other row. That opening the floor revises it is only tested.
 - **Undo.** Reversing a step that's just been made gives the chalk from before it. Keeping the steps
   in order is only tested.
+- **The view.** Its zoom is from 1× to 4×, and it stays within the floor's edges. The functions that
+  zoom and slide it save nothing, so they can't change saved chalk or a result. Nothing draws but a
+  tool that's dragged or worked by its keys, and nothing else moves the lamp but a new floor, or a
+  pinch as it puts the lamp back. Telling a slide or a pinch from a tool's drag is only tested, and
+  so is what a pinch takes back.
+- **Strokes.** At 1×, one touches just the tiles whose centers are within 1.1 of it. Zoomed in, it
+  touches just those in view that are within 1.1 ÷ zoom or that it passes over, and never one that
+  lies wholly past an edge of the view. Measuring the distance, finding the tiles that it passes
+  over, and skipping one that's out of view only diagonally, off a corner, are only tested.
 
 The proofs start from which branch pushes each tile, and how hard. Working that out from the roots'
 shapes is only tested.
@@ -154,9 +164,15 @@ shapes is only tested.
 - A rise, a tilt and an opened joint each show by themselves, and so does a lone tile with the least
   rise. Shadows fall on the right side and have the right length. Tiles are laid without
   overlapping.
+- At 4×, a tap on a tile's center touches that tile alone. `stet test` tries every tile of four
+  floors, and slow/every_floor.stet every tile of all 29,997.
+- A view at 4× has the light of the same part of the whole floor, with the lamp in view or out of it
+  on any side, and its joints are sharp. A ridge out of view casts a shadow of the right length into
+  it, and a deep root changes none of its pixels.
 - One stroke along each branch scores at least 85, on a sample of floors.
 - All that the page does and shows: dragging, touch, keys, undo, saving, several tabs, full storage,
-  the figures, the marks, the legend and the uncovered roots.
+  zooming, pinching, the plan, the figures, the marks, the legend and the uncovered roots. A page
+  test can't drag with the right button, so that was tried by hand, as was the lamp's speed.
 
 ## The code
 
@@ -164,17 +180,19 @@ It's all in site/src, with each file's tests beside it.
 
 | Job | Files |
 |-|-|
-| The rules | ground, scoring, findings, report, chalking, notebook |
+| The rules | ground, scoring, findings, report, chalking, notebook, viewport |
 | Making a puzzle | courtyard, from scenes, shapes, laying, mosaic, roots, heave and slabs |
 | Lighting each pixel, as Wasm | relief, from surface, paving, earth and lighting |
-| The state | game, moves, hand, lamp, saving |
+| The state | game, moves, hand, pinch, zooming, lamp, saving |
 | The canvases | picture, marks, lifting, trench, pens |
-| The views | app, stage, masthead, toolbox, results, excavation, journal, keys, sharing |
+| The views | app, stage, masthead, toolbox, kneeling, results, excavation, journal, keys, sharing |
 
 Saved chalk names tiles by their position in the order of laying. So a change to how tiles are laid
 or roots are grown changes the floors that people have saved and shared. pinned.tests fails if that
 happens. Run slow/every_floor.stet too, as its first lines say, after touching that code.
 
-The page uses Stet's look, icons, dialog, tabs, toasts, tooltips, shortcuts, data_table and undo. It
-leaves out extra/zoomable and extra/gestures, since they take a drag as a pan, and here a drag moves
-the lamp or draws from the first touch.
+The page uses Stet's look, icons, dialog, tabs, toasts, tooltips, shortcuts, data_table and undo,
+and gestures for the wheel and the pinch. It leaves out extra/zoomable. That enlarges a finished
+picture and takes a drag as a pan, and here each view is drawn afresh, and a drag moves the lamp or
+draws from the first touch. Its buttons would cover a corner of the floor, and add a third. Its
+rules give a view as shares of a picture, where strokes and lighting need it in tile widths.
