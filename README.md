@@ -130,10 +130,10 @@ draws its results from. No proof covers the drawing itself, or where the pointer
 - **Undo.** Reversing a step that's just been made gives the chalk from before it. Keeping the steps
   in order is only tested.
 - **The view.** Its zoom is from 1× to 4×, and it stays within the floor's edges. The functions that
-  zoom and slide it save nothing, so they can't change saved chalk or a result. Nothing draws but a
-  tool that's dragged or worked by its keys, and nothing else moves the lamp but a new floor, or a
-  pinch as it puts the lamp back. Telling a slide or a pinch from a tool's drag is only tested, and
-  so is what a pinch takes back.
+  zoom and slide it save nothing, so they can't change saved chalk or a result. Only a tool that's
+  dragged or worked by its keys makes a stroke, and nothing else moves the lamp but a new floor, or
+  a pinch as it puts the lamp back. Telling a slide or a pinch from a tool's drag is only tested,
+  and so is what a pinch takes back.
 - **Strokes.** At 1×, one touches just the tiles whose centers are within 1.1 of it. Zoomed in, it
   touches just those in view that are within 1.1 ÷ zoom or that it passes over, and never one that
   lies wholly past an edge of the view. Measuring the distance, finding the tiles that it passes

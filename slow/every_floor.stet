@@ -1,7 +1,7 @@
 // Makes all 29,997 floors, to check that each can be made and is still as it was first published.
 // site/src/pinned.tests does that for a sample, and says why it matters. It also checks that each
 // of their tiles can be tapped alone at 4×. Run this after any change to how floors are made or
-// strokes touch them, or to the toolchain. It takes about five minutes on four cores.
+// strokes touch them, or to the toolchain. It takes a few minutes on four cores.
 //
 //     stet build slow/every_floor.stet && tmp/every_floor
 import crc { crc32 }

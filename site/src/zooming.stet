@@ -17,8 +17,13 @@ task settle {
   @settled = @seen
 }
 
-pub fn show(chosen: Viewport) { @seen = chosen }
-pub fn reset() { @seen = whole_floor }
+pub fn show(chosen: Viewport) {
+  claim never uses Storage
+
+  @seen = chosen
+}
+
+pub fn reset() { show(whole_floor) }
 
 pub fn zoom_in() { zoom_by(2.0, floor_middle) }
 pub fn zoom_out() { zoom_by(0.5, floor_middle) }
@@ -37,4 +42,8 @@ pub fn slide(on_floor: Point, in_frame: Point) {
 }
 
 // `reach` is how much of the frame to show all round it.
-pub fn reveal_place(at: Point, reach: F64) { @seen = @seen.revealing(at, reach / @seen.zoom) }
+pub fn reveal_place(at: Point, reach: F64) {
+  claim never uses Storage
+
+  @seen = @seen.revealing(at, reach / @seen.zoom)
+}
