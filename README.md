@@ -22,8 +22,8 @@ this one has been tried only in Chromium.
 - **Lift the tiles** when you're done. "Your tracing" then shows each tile's verdict, and lets you
   go back over what you missed with the lamp. You can zoom in on that too, and on "The roots", where
   a plain drag or the arrow keys slide the view.
-- The browser keeps each floor's chalk and result in a notebook. An address such as
-  `?tree=olive&floor=12` is the same puzzle for everyone.
+- The browser keeps each floor's chalk and result in a notebook, where **Remove** takes a row out.
+- An address such as `?tree=olive&floor=12` is the same puzzle for everyone.
 - It can be played by keyboard too. Press `?` for the keys.
 
 ## The rules
@@ -67,6 +67,27 @@ The other rules and limits are these:
   floor is next opened.
 - Two tabs on one floor share its chalk. Undo takes back only the tiles that its own tab changed.
 - A notebook with even one damaged entry is set aside whole, with a warning.
+
+## Removing a row
+
+Two rules always hold:
+
+- Removing a row never changes another floor's row or chalk.
+- A row that's been removed doesn't come back while other floors are played.
+
+The others are these:
+
+- "Remove" asks first, and Escape keeps the row. Either way the notebook stays open, sorted as it
+  was. After a removal, the focus goes to the next row's "Remove", or else the previous row's, or
+  else "Close".
+- The row goes at once, in every tab. The page keeps its floor, its view and its lamp.
+- An unfinished floor's chalk goes with its row, even chalk that another tab has only just drawn. In
+  the tab that removes it, if that's on the floor, Undo brings the chalk back, as after "Wash off".
+  New chalk gives the floor a row again, at the top.
+- A lifted floor loses only its row, and loses it for good. Its first result still stands, since the
+  player has seen its roots. So the floor still opens on that result, it can't be lifted again, and
+  "Next floor" still passes over it.
+- If another tab lifts the floor while the question is open, it's removed as a lifted floor.
 
 ## The view
 
