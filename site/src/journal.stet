@@ -22,11 +22,7 @@ fn row_for(entry: Entry) -> Row {
   }
 }
 
-// A floor whose chalk has all been washed off isn't worth a row.
-live rows = saving.book.entries
-  .filter(entry => entry.summary is not none or not entry.chalked.is_empty())
-  .map(row_for)
-  .reversed()
+live rows = saving.book.rows().map(row_for).reversed()
 
 pub view Journal(on.close) {
   live columns = [

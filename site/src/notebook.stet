@@ -9,13 +9,25 @@ import ./scoring { Chalk, Score }
 pub data Summary { score: Score, branches_found: Size, branches_showing: Size, shallowest: Size? }
 pub Summary is Json
 
-// `summary` is none until the floor's tiles are lifted.
-pub data Entry { plot: Plot, chalked: List<Int>, summary: Summary? = none }
+// `summary` is none until the floor's tiles are lifted. A lifted floor keeps its entry when its row
+// `is_removed`, or it could be lifted again by a player who has seen its roots.
+pub data Entry {
+  plot: Plot,
+  chalked: List<Int>,
+  summary: Summary? = none,
+  is_removed: Bool = false,
+}
+
 pub Entry is Json
+
+// A floor whose chalk has all been washed off isn't worth a row.
+fn Entry.has_row(self) -> Bool {
+  if @summary is none { not @chalked.is_empty() } else { not @is_removed }
+}
 
 fn Entry.lifted(yard: Courtyard, chalk: Chalk) -> Entry {
   spec judged = Report(yard, chalk)
-  claim result.plot == yard.plot
+  claim result.plot == yard.plot and result.has_row()
   claim every tile: Int { result.chalked.has(tile) == chalk.has(tile) }
   claim result.summary is some(summary)
     and summary.score == judged.tally.score()
@@ -55,7 +67,19 @@ pub type Notebook { pub latest: Plot = Plot {}, pub readonly entries: List<Entry
 
   // And only one changes its other figures.
   claim every method except [revise] {
-    every earlier in old @entries { earlier.summary is none or @entries.has(earlier) }
+    every earlier in old @entries {
+      earlier.summary is none
+        or any later in @entries { later == Entry { ..earlier, is_removed: later.is_removed } }
+    }
+  }
+
+  // Only one takes its row away, and none brings that back.
+  claim every method except [remove] {
+    every earlier in old @entries {
+      earlier.summary is none or any later in @entries {
+        later.plot == earlier.plot and later.is_removed == earlier.is_removed
+      }
+    }
   }
 
 pub Notebook is Json
@@ -73,6 +97,17 @@ pub fn Notebook.is_lifted(self, plot: Plot) -> Bool {
   claim result == (@entry(plot) is some(found) and found.summary is not none)
 
   @entries.any(it => it.plot == plot and it.summary is not none)
+}
+
+// The entries that the player is shown, oldest first.
+pub fn Notebook.rows(self) -> List<Entry> {
+  claim every listed in result { @entries.has(listed) }
+  claim every listed in @entries {
+    result.has(listed)
+      == (if listed.summary is none { listed.chalked.size > 0 } else { not listed.is_removed })
+  }
+
+  @entries.filter(it => it.has_row())
 }
 
 // What's saved may have been changed by hand, so it can name tiles that aren't there.
@@ -147,6 +182,45 @@ pub fn Notebook.lift(edit self, yard: Courtyard) {
   proof report.equal_chalk_gives_equal_reports(yard, @chalk_on(yard), chalk)
 }
 
+// Takes out a floor's row, and gives the tiles whose chalk went with it.
+pub fn Notebook.remove(edit self, plot: Plot) -> List<Int> {
+  spec before = old @entry(plot)
+  claim @rows() == (old @rows()).filter(it => it.plot != plot)
+  claim if old @is_lifted(plot) {
+    result.is_empty()
+      and before is some(found)
+      and @entry(plot) == Entry { ..found, is_removed: true }
+  } else {
+    @entry(plot) is none and result == (before?.chalked else [])
+  }
+
+  claim @latest == old @latest
+  claim every other: Plot { other == plot or @entry(other) == (old self).entry(other) }
+
+  index = @entries.find_where(it => it.plot == plot) else return []
+  spec earlier = @entries
+  proof the_other_rows(earlier, index)
+  if @entries[index].summary is none { return @entries.remove(index).chalked }
+  @entries[index].is_removed = true
+  prove @entries == earlier[..index] + [@entries[index]] + earlier[index + 1..]
+  []
+}
+
+// Leaving out one floor's row leaves the rows of the entries on either side of its own.
+proof fn the_other_rows(entries: [Entry], index: Int) {
+  require 0 <= index < entries.size
+  require every i, other in entries { i == index or other.plot != entries[index].plot }
+
+  spec before = entries[..index].filter(it => it.has_row())
+  spec after = entries[index + 1..].filter(it => it.has_row())
+  claim entries.filter(it => it.has_row()).filter(it => it.plot != entries[index].plot)
+    == before + after
+
+  prove entries == entries[..index] + [entries[index]] + entries[index + 1..]
+  filter_all(before, it => it.plot != entries[index].plot)
+  filter_all(after, it => it.plot != entries[index].plot)
+}
+
 // A floor that was lifted under earlier rules can have other branches and another bulge today.
 fn Notebook.summary_today(self, yard: Courtyard) -> Summary? {
   saved = try @entry(yard.plot)?.summary
@@ -189,6 +263,30 @@ pub fn the_first_result_stands(take book: Notebook, yard: Courtyard, later: Entr
   shown = book.outcome_of(yard) else return true
   book.write(later)
   book.outcome_of(yard) == shown
+}
+
+// A floor that has no row gets none from chalking, lifting, opening or removing another.
+pub fn a_removed_row_stays_gone(
+  book: Notebook,
+  gone: Plot,
+  yard: Courtyard,
+  touches: Touches,
+) -> Bool {
+  claim result
+
+  if yard.plot == gone or book.lists(gone) { return true }
+  var touched = book, lifted = book, revised = book, tidied = book
+  _ = touched.touch(yard, touches)
+  lifted.lift(yard)
+  revised.revise(yard)
+  _ = tidied.remove(yard.plot)
+  not (touched.lists(gone) or lifted.lists(gone) or revised.lists(gone) or tidied.lists(gone))
+}
+
+fn Notebook.lists(self, plot: Plot) -> Bool {
+  claim result == (@entry(plot) is some(found) and found.has_row())
+
+  @rows().any(it => it.plot == plot)
 }
 
 // The next floor under the same tree whose tiles are still down.

@@ -33,6 +33,39 @@ test "a revision keeps the chalk and the score as they were saved, and the entri
   expect book.entries == [Entry { ..odd, summary }, lifted(2, 99)]
 }
 
+test "an unfinished floor's chalk goes with its row, and the other rows keep their order" {
+  var book = Notebook()
+  unfinished = Entry { plot: Plot { number: 2 }, chalked: [4, 5] }
+  for entry in [lifted(1, 40), unfinished, lifted(3, 50), lifted(4, 60)] { book.write(entry) }
+
+  expect book.remove(unfinished.plot) == [4, 5]
+  expect book.remove(unfinished.plot) == []
+  expect book.entries == [lifted(1, 40), lifted(3, 50), lifted(4, 60)] and book.latest.number == 4
+}
+
+test "a lifted floor's result outlasts its row, which nothing brings back" {
+  yard = Courtyard(Plot { number: 2 })
+  var book = Notebook()
+  book.write(lifted(2, 40))
+  shown = book.outcome_of(yard)
+  expect book.remove(yard.plot) == []
+  _ = book.touch(yard, Map.of([7], tile => (tile, true)))
+  book.lift(yard)
+  book.revise(yard)
+  expect book.rows() == [] and shown is not none and book.outcome_of(yard) == shown
+  expect book.next_after(Plot {}).number == 3
+}
+
+test "a notebook that was saved before rows could be removed has all of them" {
+  book = json.decode<Notebook>(
+    `{"latest":{"tree":"fig","number":2},"entries":[{"plot":{"tree":"fig","number":1},"chalked":[1],`
+      + `"summary":{"score":40,"branches_found":1,"branches_showing":5,"shallowest":900}},`
+      + `{"plot":{"tree":"fig","number":2},"chalked":[4]}]}`
+  )
+
+  expect book.rows() == [lifted(1, 40), Entry { plot: Plot { number: 2 }, chalked: [4] }]
+}
+
 fn saved(entries: [Entry]) -> Text {
   `{"entries":[` + entries.map(it => json.encode(it)).join(",") + "]}"
 }

@@ -220,6 +220,13 @@ fn earlier_notebook() -> Text {
     + `,"summary":{"score":40,"branches_found":1,"branches_showing":5,"shallowest":2866}}]}`
 }
 
+// The same once fig 1's row has been put right. A save writes `is_removed` in every entry.
+fn revised_notebook() -> Text {
+  earlier_notebook()
+    .replace(`"shallowest":2866`, `"shallowest":2492`)
+    .replace(`}}`, `},"is_removed":false}`)
+}
+
 test "results from before the rules changed follow the new ones, and their rows do once opened" {
   set_time_limit(180s)
   tab = open_saved(earlier_notebook())
@@ -262,7 +269,7 @@ test "however a lifted floor comes to be shown, its row is put right and nothing
   if arrival is :lifted_elsewhere | :saved_over { tab.store(:local, "notebook", earlier) }
   wait(1s)
   expect notebook_rows(tab)[0] == "Fig 1 " + figures(tab)[..3].join(" ")
-  expect tab.stored(:local, "notebook") == earlier.replace(`"shallowest":2866`, `"shallowest":2492`)
+  expect tab.stored(:local, "notebook") == revised_notebook()
 }
 
 test "opening a floor whose row is right, or one that isn't lifted, saves nothing" {
@@ -288,5 +295,5 @@ test "the page opens on an old result without waiting to save its row" {
   expect tab.is_visible("2.49 mm") and tab.stored(:local, "notebook") == earlier
   tab.show()
   wait(1s)
-  expect tab.stored(:local, "notebook") == earlier.replace(`"shallowest":2866`, `"shallowest":2492`)
+  expect tab.stored(:local, "notebook") == revised_notebook()
 }
