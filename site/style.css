@@ -117,7 +117,7 @@ h1 {
 .onward button { flex: 1; height: 3rem; font-size: 1rem; }
 .toasts { --toasts-inset: 1rem 1rem auto auto; }
 
-.notebook { width: 38rem; }
+.notebook { width: 40rem; }
 
 /* The zoom buttons and the plan, beside a part of the panel. Nothing moves when the plan appears. */
 

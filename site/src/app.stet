@@ -4,6 +4,7 @@ import widgets/toasts
 import widgets/tooltips
 import ./game
 import ./hand
+import ./journal
 import ./keys
 import ./lamp
 import ./masthead { Masthead }
@@ -21,7 +22,16 @@ const config = site.Config { base: "./", wasm: ["site/src/relief"] }
 claim never uses Report.new except [Notebook.outcome_of, Notebook.lift]
 
 // And nothing else writes to the browser's storage, where it could replace the notebook.
-claim never uses Storage.set except [saving.touch, saving.lift, saving.revise, saving.note_visit]
+claim never uses Storage.set except [
+  saving.touch,
+  saving.lift,
+  saving.revise,
+  saving.note_visit,
+  saving.remove,
+]
+
+// Only the notebook's own dialog removes a row.
+claim never uses Notebook.remove except [journal.Journal]
 
 // Only a tool that's dragged or worked by its keys draws or moves the lamp. A pinch can put the
 // lamp back, and a new floor gives it a new place.

@@ -18,6 +18,8 @@ pub fn effective(touches: Touches, chalk: Chalk) -> Touches {
   touches.filter((tile, is_chalked) => is_chalked != chalk.has(tile))
 }
 
+pub fn wiping(tiles: [Int]) -> Touches { Map.of(tiles, tile => (tile, false)) }
+
 pub fn reversed(touches: Touches) -> Touches {
   Map.of(touches.keys(), tile => (tile, touches.get(tile) == false))
 }

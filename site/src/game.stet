@@ -58,6 +58,10 @@ pub fn end_stroke() {
   if @under_way.is_empty() { return }
   step = saving.touch(@yard, @under_way)
   @under_way.clear()
+  record(step)
+}
+
+fn record(step: Touches) {
   if not step.is_empty() { @history.record(replace(edit @last_step, step)) }
 }
 
@@ -66,8 +70,15 @@ pub fn drop_stroke() { @under_way.clear() }
 
 pub fn wash() {
   end_stroke()
-  @under_way = Map.of(@chalk.keys(), tile => (tile, false))
+  @under_way = chalking.wiping(@chalk.keys())
   end_stroke()
+}
+
+// If this washes off the floor that's shown, it's a step to undo.
+pub fn remove_row(plot: Plot) {
+  end_stroke()
+  washed = saving.remove(plot)
+  if plot == @yard.plot { record(chalking.wiping(washed)) }
 }
 
 pub fn undo_stroke() {

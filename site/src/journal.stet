@@ -3,6 +3,7 @@ import fields
 import extra/data_table
 import widgets/dialog
 import ./courtyard { Plot }
+import ./game
 import ./moves
 import ./notebook { Entry }
 import ./report { in_millimeters }
@@ -24,12 +25,15 @@ fn row_for(entry: Entry) -> Row {
 
 live rows = saving.book.rows().map(row_for).reversed()
 
+fn remove_button_id(plot: Plot) -> HtmlName { "remove-{plot.tree.name}-{plot.number}" }
+
 pub view Journal(on.close) {
   live columns = [
     data_table.column("floor", "Floor"),
     data_table.column("score", "Score"),
     data_table.column("branches", "Branches", sortable: false, numeric: true),
     data_table.column("shallowest", "Shallowest"),
+    data_table.actions_column("Actions", width: 96),
   ]
   live table = data_table.table(@rows, row => row.floor, @columns, is_paged: false)
 
@@ -38,6 +42,31 @@ pub view Journal(on.close) {
     moves.go_to(plot)
     zooming.reset()
     on.close()
+  }
+
+  // Where a row is in the order that the table is sorted in.
+  fn place_of(row: Row) -> Size? { @table.matching_rows().find_where(it => it.plot == row.plot) }
+
+  action ask_to_remove(row: Row) {
+    skip if running
+
+    asked_at = place_of(row) else return
+    if not await dialog.confirm(
+      "Remove {row.floor} from the notebook?",
+      detail: if row.score is none { "Its chalk will be washed off." } else { "" },
+      accept: "Remove it",
+      decline: "Keep it",
+      is_destructive: true,
+    ) {
+      return
+    }
+
+    // Another tab may have changed the rows, or removed this one, while the question was open.
+    place = place_of(row) else asked_at
+    game.remove_row(row.plot)
+    left = @table.matching_rows()
+    neighbor = left.get(place) else left.last()
+    Window.focus(neighbor.map(it => remove_button_id(it.plot)) else "close-notebook")
   }
 
   <dialog.Dialog class="notebook" aria-label="Notebook" on.close={on.close()}>
@@ -54,11 +83,21 @@ pub view Journal(on.close) {
             "floor" => <button class="link" on.click={open(row.plot)}>{row.floor}</button>
             "score" => if row.score is some(score) { "{score}" } else { "Not lifted" }
             "shallowest" => if row.shallowest is some(bulge) { {in_millimeters(bulge)} }
+            "actions" => {
+              <button
+                id={remove_button_id(row.plot)}
+                class="ghost small"
+                aria-label="Remove {row.floor}"
+                on.click={ask_to_remove(row)}
+              >
+                "Remove"
+              </button>
+            }
             else => "{row.branches}"
           }
         }
       </data_table.Table>
-      <button on.click={on.close()}>"Close"</button>
+      <button id="close-notebook" on.click={on.close()}>"Close"</button>
     </div>
   </dialog.Dialog>
 }

@@ -1,7 +1,7 @@
 import test_tabs { css }
 import ./courtyard { Courtyard }
 import ./plane { point }
-import ./player { crest_of, drag_along, open_floor, trace_and_lift }
+import ./player { crest_of, drag_along, listed_rows, open_floor, trace_and_lift }
 
 with test_tabs
 
@@ -19,7 +19,7 @@ test "the notebook lists each floor's figures, newest first, and opens one again
   tab.click("Chalk")
   drag_along(tab, [point(1, 1)])
   tab.click("Notebook")
-  expect tab.texts(css("tbody tr")) == ["Fig 2 Not lifted", "Fig 1 {score} 1 of 5 {bulge}"]
+  expect listed_rows(tab) == ["Fig 2 Not lifted", "Fig 1 {score} 1 of 5 {bulge}"]
   (table, frame) = (tab.bounding_box(css("table")), tab.bounding_box(css("dialog")))
   expect table.width < frame.width
   tab.click("Fig 1")

@@ -112,9 +112,16 @@ pub fn credit(tab: BrowserTab) -> List<Text> {
 
 pub fn notebook_rows(tab: BrowserTab) -> List<Text> {
   tab.click("Notebook")
-  rows = tab.texts(css("tbody tr"))
+  rows = listed_rows(tab)
   tab.click("Close")
   rows
+}
+
+// The open notebook's rows, up to the button that each one ends with.
+pub fn listed_rows(tab: BrowserTab) -> List<Text> {
+  tab.texts(css("tbody tr")).map(row => {
+    Text(row.strip_suffix(" Remove") else panic("a row has no Remove button"))
+  })
 }
 
 // For each ring, the tile whose middle is within a pixel of the ring's.

@@ -44,6 +44,9 @@ pub fn touch(yard: Courtyard, touches: Touches) -> Touches {
 
 pub fn lift(yard: Courtyard) { @slot.change(it => it.lift(yard)) }
 
+// Gives the tiles whose chalk went with the row.
+pub fn remove(plot: Plot) -> List<Int> { @slot.change(it => it.remove(plot)) }
+
 // A long notebook is slow to save, so this lets the page be painted first, which takes two frames.
 pub action revise(yard: Courtyard) {
   overlap if running
