@@ -1,10 +1,10 @@
-// Removing rows from the notebook, in one tab.
+// Removing rows from the notebook.
 import test_tabs { BrowserTab, css, open_blank_tab, role, wait }
 import ./courtyard { Courtyard, Plot }
 import ./plane { Point, point }
 import ./player {
   chalk_count, click_zoom, credit, drag_along, exact_lamp_place, lift_with, listed_rows,
-  notebook_rows, open_saved, tiles_where, view_edges,
+  notebook_rows, open_floor, open_saved, tiles_where, view_edges,
 }
 
 with test_tabs
@@ -219,4 +219,90 @@ test "far down a long notebook, the focus still goes to the next row, which is i
     next = "Remove Cypress {gone - 1}"
     expect tab.is_focused(next) and tab.bounding_box(next).overlaps(frame)
   }
+}
+
+test "the rows and the chalk go at once in another tab, whose new chalk both tabs then list" {
+  set_time_limit(180s)
+  first = play_four_floors()
+  second = open_floor("/?tree=olive&floor=1")
+  for tab in [second, first] { tab.click("Notebook") }
+
+  expect chalk_count(second) == 5
+  for floor in ["Olive 1", "Cypress 1"] { remove(first, floor) }
+
+  expect listed_rows(second) == [fig_2, fig_1] and chalk_count(second) == 0
+  second.click("Close")
+  tap_chalk(second, spot)
+  expect notebook_rows(second) == [olive_1, fig_2, fig_1]
+  expect listed_rows(first) == [olive_1, fig_2, fig_1]
+}
+
+// Fig 1, 2 and 3 are unfinished, and the page opens on fig 2, which has this chalk.
+fn three_figs(chalked: Str) -> Text {
+  `{"latest":{"tree":"fig","number":2},"entries":[{"plot":{"tree":"fig","number":1},"chalked":[7]},`
+    + `{"plot":{"tree":"fig","number":2},"chalked":`
+    + chalked
+    + `},{"plot":{"tree":"fig","number":3},"chalked":[7]}]}`
+}
+
+const other_figs: List<Text> = ["Fig 3 Not lifted", "Fig 1 Not lifted"]
+
+test "a floor that another tab lifts while the question is open loses its row, but not its result" {
+  set_time_limit(180s)
+  asking = open_saved(three_figs("[7,8]"))
+  lifting = open_floor()
+  for button in ["Notebook", "Remove Fig 2"] { asking.click(button) }
+
+  lifting.click("Lift the tiles")
+  shown = lifting.texts(css(".tally dd"))
+  asking.click("Remove it")
+
+  // Lifting it had put its row at the top.
+  expect listed_rows(asking) == other_figs and asking.is_focused("Remove Fig 3")
+  expect shown.size == 4 and notebook_rows(lifting) == other_figs
+  for tab in [asking, lifting] { expect tab.texts(css(".tally dd")) == shown }
+}
+
+test "when two tabs ask about one row, the second's answer takes no other row" {
+  set_time_limit(180s)
+  tabs = [open_saved(three_figs("[7,8]")), open_floor()]
+  for button in ["Notebook", "Remove Fig 2", "Remove it"] {
+    for tab in tabs { tab.click(button) }
+  }
+
+  for tab in tabs {
+    expect listed_rows(tab) == other_figs and tab.is_focused("Remove Fig 1")
+  }
+
+  expect tabs[0].is_enabled("Undo") and tabs[1].is_disabled("Undo")
+}
+
+test "a row goes even with chalk that this tab hasn't heard of, or on tiles that don't exist" {
+  set_time_limit(180s)
+  (chalked, count) = each(("[7,8,9]", 3), ("[99999]", 0))
+  tab = open_saved(three_figs("[7]"))
+  tab.click("Notebook")
+  tab.store(:local, "notebook", three_figs(chalked), is_heard: false)
+  remove(tab, "Fig 2")
+  expect listed_rows(tab) == other_figs and chalk_count(tab) == 0
+  for button in ["Close", "Undo"] { tab.click(button) }
+
+  expect chalk_count(tab) == count
+}
+
+test "a tab that slept through two removals brings neither row back by playing other floors" {
+  set_time_limit(180s)
+  tab = play_four_floors()
+  before = tab.stored(:local, "notebook")
+  tab.click("Notebook")
+  for floor in ["Olive 1", "Cypress 1"] { remove(tab, floor) }
+
+  after = tab.stored(:local, "notebook")
+  tab.store(:local, "notebook", before)
+  expect listed_rows(tab).size == 4
+  tab.click("Close")
+  tab.store(:local, "notebook", after, is_heard: false)
+  for button in ["Undo", "Redo", "Lift the tiles", "Olive subtle"] { tab.click(button) }
+
+  expect notebook_rows(tab) == ["Fig 2 0 0 of 5", fig_1]
 }
