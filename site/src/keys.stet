@@ -69,6 +69,10 @@ pub view Help() {
           "On the floor, the arrow keys move whatever you're holding. Space chalks or wipes one "
           "spot, and Shift with an arrow draws a line."
         </p>
+        <p>
+          "In the notebook, Remove takes out a floor's row. An unfinished floor's chalk is washed "
+          "off too. A lifted floor keeps its result, and can't be lifted again."
+        </p>
         <shortcuts.Sheet commands={@in_force}/>
         <button on.click={@shows_help = false}>"Close"</button>
       </div>

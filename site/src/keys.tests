@@ -77,3 +77,9 @@ test "the help explains how to zoom and slide, and lists each zoom key once" {
 
   for label in ["Zoom in", "Zoom out"] { expect tab.count(css(".shortcuts dt", text: label)) == 1 }
 }
+
+test "the help says what the notebook's Remove does" {
+  tab = open_floor()
+  tab.press("?")
+  expect tab.has_text(role(:dialog, "How to play"), "Remove takes out a floor's row")
+}
