@@ -128,7 +128,15 @@ h1 {
 .zoom-buttons button { border: 1px solid var(--rule); background: #1e1915; }
 
 .plan { display: block; margin: 0; }
-.plan figcaption { margin: 0; font-size: 0.8rem; line-height: 1rem; text-align: center; color: var(--dim); }
+
+/* The tree's dot can overhang the plan, so the figure is lowered into the gap below it. */
+.plan figcaption {
+  margin: 0.375rem 0 -0.375rem;
+  font-size: 0.8rem;
+  line-height: 1rem;
+  text-align: center;
+  color: var(--dim);
+}
 
 .plan svg {
   display: block;

@@ -111,3 +111,21 @@ test "on a phone, the floor, the tools, the zoom buttons and the plan fit, and n
     expect not boxes[..i].any(other => other.overlaps(box))
   }
 }
+
+test "a tree at the bottom of the plan is clear of the zoom's figure, and the floor stays put" {
+  set_time_limit(120s)
+  (width, height) = each((1280, 800), (1280, 620), (390, 800))
+  tab = open_blank_tab()
+  tab.resize(width, height)
+  tab.visit("/?tree=cypress&floor=1")
+  parts = [css(".floor"), css(".tools"), css(".lamp-height")]
+  before = parts.map(it => tab.bounding_box(it))
+  click_zoom(tab, "Zoom in", 2)
+  expect parts.map(it => tab.bounding_box(it)) == before
+  expect on_plan(tab, ".plan-tree").y.is_near(floor_width, 0.1)
+  (dot, figure) = (tab.bounding_box(css(".plan-tree")), tab.bounding_box(css(".plan figcaption")))
+
+  // The dot's outline is half a pixel outside its box.
+  expect tab.texts(css(".plan")) == ["4×"] and dot.y + dot.height + 0.5 < figure.y
+  expect not before.any(part => part.overlaps(figure))
+}
