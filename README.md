@@ -88,6 +88,8 @@ The others are these:
   player has seen its roots. So the floor still opens on that result, it can't be lifted again, and
   "Next floor" still passes over it.
 - If another tab lifts the floor while the question is open, it's removed as a lifted floor.
+- A tab that's still running the page from before rows could be removed lists every lifted floor,
+  and brings their rows back if it saves.
 
 ## The view
 
@@ -144,8 +146,14 @@ draws its results from. No proof covers the drawing itself, or where the pointer
   and leaves every other as it was. Lifting a floor keeps the chalk that was on it and gives the
   report for that chalk, with the same figures in the notebook, and nothing that's written later
   changes that report. The page can get a report only from a notebook, and writes to storage only
-  through four functions in saving.stet. That those keep the notebook from one visit to the next is
+  through five functions in saving.stet. That those keep the notebook from one visit to the next is
   only tested.
+- **Removing a row.** The notebook's rows afterward are the same ones in the same order, without
+  that floor's, and no other floor's chalk or result changes. An unfinished floor is left with no
+  chalk, and a lifted one keeps its chalk and its result. A floor that has no row gets none when
+  another is chalked, lifted, opened or removed. Only the notebook's dialog removes a row. That it
+  asks first, removes the row that was pressed and lists those that are left is only tested, and so
+  are the focus and Undo.
 - **Earlier results.** Revising a lifted floor's row gives it the branches and the bulge of that
   floor's report, and changes no other row. That opening the floor revises it is only tested.
 - **Undo.** Reversing a step that's just been made gives the chalk from before it. Keeping the steps
@@ -192,8 +200,9 @@ shapes is only tested.
   it, and a deep root changes none of its pixels.
 - One stroke along each branch scores at least 85, on a sample of floors.
 - All that the page does and shows: dragging, touch, keys, undo, saving, several tabs, full storage,
-  zooming, pinching, the plan, the figures, the marks, the legend and the uncovered roots. A page
-  test can't drag with the right button, so that was tried by hand, as was the lamp's speed.
+  removing rows, zooming, pinching, the plan, the figures, the marks, the legend and the uncovered
+  roots. A page test can't drag with the right button, so that was tried by hand, as was the lamp's
+  speed.
 
 ## The code
 
