@@ -216,7 +216,6 @@ proof fn the_other_rows(entries: [Entry], index: Int) {
   claim entries.filter(it => it.has_row()).filter(it => it.plot != entries[index].plot)
     == before + after
 
-  prove entries == entries[..index] + [entries[index]] + entries[index + 1..]
   filter_all(before, it => it.plot != entries[index].plot)
   filter_all(after, it => it.plot != entries[index].plot)
 }
