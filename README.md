@@ -123,53 +123,58 @@ The others are these:
 
 ## What's proved
 
-These hold for every floor and every set of chalked tiles. Most are about the report that the page
-draws its results from. No proof covers the drawing itself, or where the pointer is on the floor.
+The rules below are proved for every floor and every set of chalked tiles. Three things that they
+rest on are only tested:
+
+- **Where the roots push.** The proofs start from which branch pushes each tile, and how hard, and
+  don't cover working that out from the roots' shapes.
+- **The page.** No proof says that a press, a drag or a key is given the right floor, place and
+  view, or that the answer is drawn correctly.
+- **Saving.** The proofs are about one copy of the notebook. They don't say that it's saved, that
+  it's there on the next visit, or that other tabs have the same one.
+
+These are the rules:
 
 - **Tiles.** Each gets the one verdict in the table of tiles. Each of the four counts is the number
   of tiles with that verdict, and the score is exactly the formula.
 - **Deep roots.** A tile can be missed only if a root pushes it by 0.3 mm or more. Every such tile
-  is modeled with its center at least 0.22 mm up, in cracked grout, and every other with its center
-  within 0.08 mm of level, in sound grout. That a deep root doesn't tilt or shift its tile is only
-  tested. The roots that raise nothing never lower the score. All that they can do to a branch is
-  to make it found where it would have been smudged.
+  has its center at least 0.22 mm up, in cracked grout. Every other is within 0.08 mm of level at its
+  center, in sound grout. A root that raises nothing never lowers the score or costs you a branch,
+  though chalk on it can turn a smudged branch into a found one. That it doesn't tilt or shift its
+  tile is only tested.
 - **The score.** Chalking every raised tile and no bare one scores 100, and chalking the whole floor
   scores under 50. Chalking more of the roots, or wiping the bare floor, never lowers it.
 - **Branches.** Every branch is reported on, and every raised tile belongs to one. Each branch gets
   the outcome in the table of branches. Chalking everything finds no branch, and nor does any other
   scribble. Chalking every raised tile and no bare one finds them all.
 - **Bulges.** A found branch's bulge is the rise of its highest chalked tile, which is marked as
-  found. The least of those is named the shallowest, with ties settled as above, and there's none
-  just when no branch is found. That the ring is drawn on that tile is only tested.
-- **The notebook.** It has one entry at most for each floor. Writing to it never changes a lifted
-  floor's chalk or score, or another floor's chalk. Saving a stroke sets the tiles that it touched,
-  and leaves every other as it was. Lifting a floor keeps the chalk that was on it and gives the
-  report for that chalk, with the same figures in the notebook, and nothing that's written later
-  changes that report. The page can get a report only from a notebook, and writes to storage only
-  through five functions in saving.stet. That those keep the notebook from one visit to the next is
-  only tested.
-- **Removing a row.** The notebook's rows afterward are the same ones in the same order, without
-  that floor's, and no other floor's chalk or result changes. An unfinished floor is left with no
-  chalk, and a lifted one keeps its chalk and its result. A floor that has no row gets none when
-  another is chalked, lifted, opened or removed. Only the notebook's dialog removes a row. That it
-  asks first, removes the row that was pressed and lists those that are left is only tested, and so
-  are the focus and Undo.
-- **Earlier results.** Revising a lifted floor's row gives it the branches and the bulge of that
-  floor's report, and changes no other row. That opening the floor revises it is only tested.
-- **Undo.** Reversing a step that's just been made gives the chalk from before it. Keeping the steps
-  in order is only tested.
-- **The view.** Its zoom is from 1× to 4×, and it stays within the floor's edges. The functions that
-  zoom and slide it save nothing, so they can't change saved chalk or a result. Only a tool that's
-  dragged or worked by its keys makes a stroke, and nothing else moves the lamp but a new floor, or
-  a pinch as it puts the lamp back. Telling a slide or a pinch from a tool's drag is only tested,
-  and so is what a pinch takes back.
-- **Strokes.** At 1×, one touches just the tiles whose centers are within 1.1 of it. Zoomed in, it
-  touches just those in view that are within 1.1 ÷ zoom or that it passes over, and never one that
-  lies wholly past an edge of the view. Measuring the distance, finding the tiles that it passes
-  over, and skipping one that's out of view only diagonally, off a corner, are only tested.
-
-The proofs start from which branch pushes each tile, and how hard. Working that out from the roots'
-shapes is only tested.
+  found. The least of those is named the shallowest, with ties settled as above. There's a
+  shallowest bulge if any branch is found, and otherwise none.
+- **The notebook.** It has at most one entry for each floor. A stroke on an unfinished floor chalks
+  or wipes the tiles that it touched, and no others. Playing one floor never changes another's chalk
+  or result.
+- **Lifting.** The result is that of the chalk that was on the floor, and the notebook gets the same
+  figures. Nothing that's played later changes that chalk or that result. The page can get a result
+  only from a notebook.
+- **Removing a row.** The other rows stay in the same order, and no other floor's chalk or result
+  changes. An unfinished floor is left with no chalk, and a lifted one keeps its chalk and result. A
+  floor that has no row gets none when another is chalked, lifted, opened or removed. A lifted floor
+  can lose its row only through the notebook's dialog, but an unfinished one also loses it when its
+  last chalk is wiped, washed off or undone. Asking first, the focus and Undo are only tested.
+- **Earlier results.** When a row from earlier rules is brought up to date, it gets the branches and
+  the bulge of that floor's result today, and no other row changes. That opening the floor does this
+  is only tested.
+- **Undo.** Reversing just the tiles that a stroke changed gives the chalk from before it. That Undo
+  and Redo remember those tiles, and take the strokes in order, is only tested.
+- **The view.** Its zoom is from 1× to 4×, and it stays within the floor's edges. Changing it saves
+  nothing, so that can't alter saved chalk or a result. Only a tool that's dragged or worked by its
+  keys makes a stroke. Nothing else moves the lamp, except a new floor, or a pinch that puts it back.
+  It's only tested that the zoom's buttons and keys and the plan do no more than change the view,
+  that a slide or a pinch is told from a tool's drag, and that a pinch takes back the right things.
+- **Strokes.** At 1×, a stroke touches just the tiles whose centers are within 1.1 tile widths of it.
+  Zoomed in, it touches just the tiles in view that are within 1.1 ÷ zoom or that it passes over. It
+  never touches one that lies wholly past an edge of the view. Measuring the distance, finding the
+  tiles that it passes over, and telling which of the other tiles are in view are only tested.
 
 ## What's checked as it runs
 
