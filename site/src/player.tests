@@ -31,6 +31,11 @@ pub fn drag_along(tab: BrowserTab, path: [Point]) {
   wait(50ms)
 }
 
+pub fn tap_chalk(tab: BrowserTab, at: Point) {
+  tab.click("Chalk")
+  drag_along(tab, [at])
+}
+
 pub fn color_on(tab: BrowserTab, canvas: Str, at: Point) -> TestColor {
   pixels = in_pixels(tab, at)
   tab.color_at(css(canvas), pixels.x, pixels.y)
@@ -115,6 +120,12 @@ pub fn notebook_rows(tab: BrowserTab) -> List<Text> {
   rows = listed_rows(tab)
   tab.click("Close")
   rows
+}
+
+// The notebook has to be open.
+pub fn remove_row(tab: BrowserTab, floor: Str) {
+  tab.click("Remove {floor}")
+  tab.click("Remove it")
 }
 
 // The open notebook's rows, up to the button that each one ends with.

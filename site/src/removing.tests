@@ -1,10 +1,10 @@
 // Removing rows from the notebook.
 import test_tabs { BrowserTab, css, open_blank_tab, role, wait }
 import ./courtyard { Courtyard, Plot }
-import ./plane { Point, point }
+import ./plane { point }
 import ./player {
   chalk_count, click_zoom, credit, drag_along, exact_lamp_place, lift_with, listed_rows,
-  notebook_rows, open_floor, open_saved, tiles_where, view_edges,
+  notebook_rows, open_floor, open_saved, remove_row, tap_chalk, tiles_where, view_edges,
 }
 
 with test_tabs
@@ -14,11 +14,6 @@ const fig_2 = "Fig 2 Not lifted"
 const olive_1 = "Olive 1 Not lifted"
 const cypress_1 = "Cypress 1 0 0 of 9"
 const spot = point(22.87, 20.34)
-
-fn tap_chalk(tab: BrowserTab, at: Point) {
-  tab.click("Chalk")
-  drag_along(tab, [at])
-}
 
 // Plays four floors, and stays on fig 2 with 4 tiles chalked.
 fn play_four_floors() -> BrowserTab {
@@ -33,11 +28,6 @@ fn play_four_floors() -> BrowserTab {
 
   tap_chalk(tab, point(8, 8))
   tab
-}
-
-fn remove(tab: BrowserTab, floor: Str) {
-  tab.click("Remove {floor}")
-  tab.click("Remove it")
 }
 
 // All the words of the question that's open.
@@ -64,7 +54,7 @@ test "an unfinished floor's chalk goes with its row, and new chalk gives it one 
   set_time_limit(180s)
   tab = play_four_floors()
   tab.click("Notebook")
-  remove(tab, "Olive 1")
+  remove_row(tab, "Olive 1")
   expect listed_rows(tab) == [fig_2, cypress_1, fig_1] and tab.is_focused("Remove Fig 1")
   tab.click("Close")
 
@@ -102,7 +92,7 @@ test "removing the floor that's shown keeps the view and the lamp, and one Undo 
   click_zoom(tab, "Zoom in", 2)
   lamp_before = exact_lamp_place(tab)
   tab.click("Notebook")
-  remove(tab, "Fig 2")
+  remove_row(tab, "Fig 2")
   expect listed_rows(tab) == [cypress_1, olive_1, fig_1]
   tab.click("Close")
   expect tab.address() == "/?tree=fig&floor=2" and chalk_count(tab) == 0
@@ -119,7 +109,7 @@ test "a lifted floor still shows its first result without its row, and can't be 
   tab = lift_with(yard, tiles_where(yard, bed => bed.is_raised()))
   click_zoom(tab, "Zoom in", 2)
   tab.click("Notebook")
-  remove(tab, "Fig 1")
+  remove_row(tab, "Fig 1")
   tab.click("Close")
   expect credit(tab) == ["100", "5 of 5", "1.06 mm"]
   expect view_edges(tab) == [15.75, 26.25, 15.75, 26.25]
@@ -140,9 +130,9 @@ test "the rows stay sorted, and the focus goes to the next one in that order, or
   tab.click("Notebook")
   tab.click(role(:button, "Floor"))
   expect listed_rows(tab) == [cypress_1, fig_1, fig_2, olive_1]
-  remove(tab, "Olive 1")
+  remove_row(tab, "Olive 1")
   expect listed_rows(tab) == [cypress_1, fig_1, fig_2] and tab.is_focused("Remove Fig 2")
-  remove(tab, "Fig 1")
+  remove_row(tab, "Fig 1")
   expect listed_rows(tab) == [cypress_1, fig_2] and tab.is_focused("Remove Fig 2")
 }
 
@@ -215,7 +205,7 @@ test "far down a long notebook, the focus still goes to the next row, which is i
   number = lowest?.strip_prefix("Cypress ")?.to_int() else panic("no row is in view")
   expect number < 9980
   for gone in reverse number - 3..=number {
-    remove(tab, "Cypress {gone}")
+    remove_row(tab, "Cypress {gone}")
     next = "Remove Cypress {gone - 1}"
     expect tab.is_focused(next) and tab.bounding_box(next).overlaps(frame)
   }
@@ -228,7 +218,7 @@ test "the rows and the chalk go at once in another tab, whose new chalk both tab
   for tab in [second, first] { tab.click("Notebook") }
 
   expect chalk_count(second) == 5
-  for floor in ["Olive 1", "Cypress 1"] { remove(first, floor) }
+  for floor in ["Olive 1", "Cypress 1"] { remove_row(first, floor) }
 
   expect listed_rows(second) == [fig_2, fig_1] and chalk_count(second) == 0
   second.click("Close")
@@ -283,7 +273,7 @@ test "a row goes even with chalk that this tab hasn't heard of, or on tiles that
   tab = open_saved(three_figs("[7]"))
   tab.click("Notebook")
   tab.store(:local, "notebook", three_figs(chalked), is_heard: false)
-  remove(tab, "Fig 2")
+  remove_row(tab, "Fig 2")
   expect listed_rows(tab) == other_figs and chalk_count(tab) == 0
   for button in ["Close", "Undo"] { tab.click(button) }
 
@@ -295,7 +285,7 @@ test "a tab that slept through two removals brings neither row back by playing o
   tab = play_four_floors()
   before = tab.stored(:local, "notebook")
   tab.click("Notebook")
-  for floor in ["Olive 1", "Cypress 1"] { remove(tab, floor) }
+  for floor in ["Olive 1", "Cypress 1"] { remove_row(tab, floor) }
 
   after = tab.stored(:local, "notebook")
   tab.store(:local, "notebook", before)

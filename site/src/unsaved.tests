@@ -1,0 +1,74 @@
+// Work that couldn't be saved at first.
+import test_tabs { BrowserTab, css }
+import ./plane { point }
+import ./player { chalk_count, notebook_rows, open_floor, remove_row, tap_chalk }
+
+with test_tabs
+
+const warning = "Your changes couldn't be saved on this device."
+
+// Leaves fig 2 with 4 tiles that are saved and 4 that aren't, and the storage full.
+fn fail_to_save(tab: BrowserTab) {
+  tap_chalk(tab, point(8, 8))
+  expect chalk_count(tab) == 4
+  tab.set_storage_full(true)
+  tap_chalk(tab, point(12, 8))
+  expect chalk_count(tab) == 8 and tab.is_visible(warning)
+  tab.click("Dismiss")
+}
+
+fn is_warning(tab: BrowserTab) -> Bool { tab.has_text(css("body"), "couldn't be saved") }
+
+// Olive 1 has chalk, a tab on fig 2 has failed to save, another is on cypress 1, and there's room.
+fn two_tabs() -> (BrowserTab, BrowserTab) {
+  first = open_floor("/?tree=olive&floor=1")
+  tap_chalk(first, point(22.87, 20.34))
+  first.visit("/?tree=fig&floor=2")
+  second = open_floor("/?tree=cypress&floor=1")
+  fail_to_save(first)
+  first.set_storage_full(false)
+  (first, second)
+}
+
+test "once there's room a tab saves again, and the row that another removed stays gone" {
+  set_time_limit(180s)
+  (first, second) = two_tabs()
+  second.click("Notebook")
+  remove_row(second, "Olive 1")
+  second.click("Close")
+  expect notebook_rows(first) == ["Fig 2 Not lifted"]
+  tap_chalk(first, point(16, 8))
+  for button in ["Lift the tiles", "Next floor"] { first.click(button) }
+
+  tap_chalk(first, point(8, 8))
+  for tab in [first, second] {
+    expect notebook_rows(tab) == ["Fig 3 Not lifted", "Fig 2 0 0 of 5"] and not is_warning(tab)
+  }
+
+  first.reload()
+  expect chalk_count(first) == 4
+  first.visit("/?tree=fig&floor=2")
+  expect first.texts(css(".tally dd")) == ["0", "222", "12", "1,573"]
+}
+
+test "the next change saves the earlier work too, and keeps another tab's chalk" {
+  set_time_limit(180s)
+  (first, second) = two_tabs()
+  tap_chalk(second, point(8, 8))
+  tap_chalk(first, point(16, 8))
+  expect notebook_rows(second) == ["Fig 2 Not lifted", "Cypress 1 Not lifted", "Olive 1 Not lifted"]
+  for tab in [first, second] { tab.reload() }
+
+  expect chalk_count(first) == 12 and chalk_count(second) == 4
+  second.click("Olive subtle")
+  expect chalk_count(second) == 5
+}
+
+test "a lift that can't be saved shows its result and a warning, though one was dismissed" {
+  set_time_limit(120s)
+  tab = open_floor("/?tree=fig&floor=2")
+  fail_to_save(tab)
+  expect not is_warning(tab)
+  tab.click("Lift the tiles")
+  expect tab.texts(css(".falsely-marked dd")) == ["8"] and is_warning(tab)
+}
