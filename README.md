@@ -68,6 +68,23 @@ The other rules and limits are these:
 - Two tabs on one floor share its chalk. Undo takes back only the tiles that its own tab changed.
 - A notebook with even one damaged entry is set aside whole, with a warning.
 
+## When a save fails
+
+One rule always holds:
+
+- While there's room, a tab's work is saved, whatever failed earlier, and saving it never undoes
+  another tab's work on another floor.
+
+The others are these:
+
+- The tab warns once, and keeps the work. It saves that with its next change, or as the page is
+  left, if there's room by then. Meanwhile it shows what other tabs save, below its own unsaved rows.
+- A result that isn't saved has a warning of its own, under the score, until it is.
+- If another tab has changed the same floor, a result that's already saved stands. **Otherwise the
+  unsaved work counts as having come first.** So both tabs' strokes are kept, an unsaved lift stands
+  without the other tab's later chalk, and the other tab's "Remove" takes the unsaved work's row too.
+- If the saved notebook is cleared or damaged meanwhile, all that the tab has counts as unsaved.
+
 ## Removing a row
 
 Two rules always hold:
@@ -130,7 +147,7 @@ rest on are only tested:
   don't cover working that out from the roots' shapes.
 - **The page.** No proof says that a press, a drag or a key is given the right floor, place and
   view, or that the answer is drawn correctly.
-- **Saving.** The proofs are about one copy of the notebook. They don't say that it's saved, that
+- **Saving.** The proofs are about copies of the notebook. They don't say that one is saved, that
   it's there on the next visit, or that other tabs have the same one.
 
 These are the rules:
@@ -159,8 +176,15 @@ These are the rules:
 - **Removing a row.** The other rows stay in the same order, and no other floor's chalk or result
   changes. An unfinished floor is left with no chalk, and a lifted one keeps its chalk and result. A
   floor that has no row gets none when another is chalked, lifted, opened or removed. A lifted floor
-  can lose its row only through the notebook's dialog, but an unfinished one also loses it when its
-  last chalk is wiped, washed off or undone. Asking first, the focus and Undo are only tested.
+  can lose its row only through the notebook's dialog, in this tab or another, but an unfinished one
+  also loses it when its last chalk is wiped, washed off or undone. Asking first, the focus and Undo
+  are only tested.
+- **Unsaved work.** When it's merged with what other tabs have saved, a floor that this tab didn't
+  change is as they left it, and an unfinished one that they didn't change is as this tab left it. A
+  saved result stands, and an unsaved one gives way only to that. A row that they removed stays
+  gone, and so does a saved result's row that this tab removed. If both drew on a floor, each tile
+  that either changed is as that one left it. That the page merges the right copies, saves them and
+  warns is only tested, as is the order of the rows.
 - **Earlier results.** When a row from earlier rules is brought up to date, it gets the branches and
   the bulge of that floor's result today, and no other row changes. That opening the floor does this
   is only tested.
@@ -204,6 +228,8 @@ These are the rules:
   on any side, and its joints are sharp. A ridge out of view casts a shadow of the right length into
   it, and a deep root changes none of its pixels.
 - One stroke along each branch scores at least 85, on a sample of floors.
+- Random sessions in two tabs, with storage that fills and empties, agree with a plain model of what
+  should be saved and shown after each step.
 - All that the page does and shows: dragging, touch, keys, undo, saving, several tabs, full storage,
   removing rows, zooming, pinching, the plan, the figures, the marks, the legend and the uncovered
   roots. A page test can't drag with the right button, so that was tried by hand, as was the lamp's

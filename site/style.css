@@ -167,6 +167,8 @@ h1 {
 .score strong { font: 3.25rem/1 var(--font-heading); color: var(--amber); }
 .score h2 { font: italic 1.3rem/1.15 var(--font-heading); text-align: end; }
 
+.unsaved { padding-left: 0.6rem; border-left: 3px solid #ff6161; font-size: 0.9rem; }
+
 .discoveries { display: flex; gap: 2rem; }
 .discoveries dt { color: var(--dim); }
 .discoveries dd { font: 1.6rem var(--font-heading); }

@@ -28,6 +28,7 @@ claim never uses Storage.set except [
   saving.revise,
   saving.note_visit,
   saving.remove,
+  saving.save_on_leaving,
 ]
 
 // Only the notebook's own dialog removes a row.

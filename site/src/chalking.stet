@@ -18,6 +18,16 @@ pub fn effective(touches: Touches, chalk: Chalk) -> Touches {
   touches.filter((tile, is_chalked) => is_chalked != chalk.has(tile))
 }
 
+// The touches that turn one chalk into another.
+pub fn between(before: Chalk, after: Chalk) -> Touches {
+  claim every tile: Int {
+    result.get(tile) == (if before.has(tile) == after.has(tile) { none } else { after.has(tile) })
+  }
+
+  changed = (before.keys() + after.keys()).filter(tile => before.has(tile) != after.has(tile))
+  Map.of(changed, tile => (tile, after.has(tile)))
+}
+
 pub fn wiping(tiles: [Int]) -> Touches { Map.of(tiles, tile => (tile, false)) }
 
 pub fn reversed(touches: Touches) -> Touches {

@@ -255,6 +255,129 @@ pub fn Notebook.revise(edit self, yard: Courtyard) {
   @entries[index].summary = summary
 }
 
+// A tab made `unsaved` from `before`, and other tabs have since made `saved` from it. This has the
+// work of both, with the unsaved floors' rows on top.
+pub fn merged(before: Notebook, unsaved: Notebook, saved: Notebook) -> Notebook {
+  claim every plot: Plot {
+    result.entry(plot) == settled(before.entry(plot), unsaved.entry(plot), saved.entry(plot))
+  }
+
+  var book = saved
+  if saved.latest == before.latest { book.latest = unsaved.latest }
+  changed = before.floors_unlike(unsaved) + unsaved.floors_unlike(before)
+  for done, plot in changed {
+    invariant every it: Plot {
+      book.entry(it)
+        == (if changed[..done].has(it) {
+          settled(before.entry(it), unsaved.entry(it), saved.entry(it))
+        } else {
+          saved.entry(it)
+        })
+    }
+
+    entry = settled(before.entry(plot), unsaved.entry(plot), saved.entry(plot))
+    book = with_entry(book, plot, entry)
+  }
+
+  book
+}
+
+// The floors that have an entry here, and another or none in `other`.
+fn Notebook.floors_unlike(self, other: Notebook) -> List<Plot> {
+  claim every plot: Plot {
+    result.has(plot) == (@entry(plot) is not none and @entry(plot) != other.entry(plot))
+  }
+
+  others = Set.of(other.entries)
+  @entries.filter(it => not others.has(it)).map(it => it.plot)
+}
+
+// A lifted floor's row stays where it is, and any other goes on top.
+fn with_entry(take book: Notebook, plot: Plot, entry: Entry?) -> Notebook {
+  require entry is none or entry?.plot == plot
+  claim result.entry(plot) == entry
+  claim every other: Plot {
+    other == plot or result.entry(other) == (old book).entry(other)
+  }
+
+  lifted_at = book.entries.find_where(it => it.plot == plot and it.summary is not none)
+  if entry is some(kept) and lifted_at is some(index) {
+    book.entries[index] = kept
+  } else {
+    book.entries.retain(it => it.plot != plot)
+    if entry is some(kept) { book.entries.push(kept) }
+  }
+
+  book
+}
+
+// One floor's entry after a merge. If both sides changed it, a result that's saved stands, and
+// otherwise the unsaved work counts as having come first.
+fn settled(before: Entry?, unsaved: Entry?, saved: Entry?) -> Entry? {
+  // If it's still unfinished, each tile that either side chalked or wiped is as that side left it.
+  claim if saved is not none and saved?.summary is none and unsaved?.summary is none {
+    every tile: Int {
+      has_chalk(result, tile) == has_chalk(
+        if has_chalk(unsaved, tile) == has_chalk(before, tile) { saved } else { unsaved },
+        tile,
+      )
+    }
+  }
+
+  if unsaved == before { return saved }
+  if saved is some(standing) and standing.summary is not none {
+    was_removed = before?.summary is not none and unsaved?.is_removed == true
+    return Entry { ..standing, is_removed: standing.is_removed or was_removed }
+  }
+
+  if saved == before { return unsaved }
+  if unsaved is some(lifted) and lifted.summary is not none {
+    return Entry { ..lifted, is_removed: lifted.is_removed or saved is none }
+  }
+
+  theirs = try saved
+  touches = chalking.between(chalk_in(before), chalk_in(saved))
+  Entry { ..theirs, chalked: chalking.applied(touches, chalk_in(unsaved)).keys() }
+}
+
+// What a merge must never cost either tab, on any one floor.
+pub proof fn a_merge_undoes_nothing(
+  before: Notebook,
+  unsaved: Notebook,
+  saved: Notebook,
+  plot: Plot,
+) {
+  spec was = before.entry(plot)
+  spec mine = unsaved.entry(plot)
+  spec theirs = saved.entry(plot)
+  spec now = merged(before, unsaved, saved).entry(plot)
+
+  // A floor that only one side changed is as that side left it. If it was already lifted, all that
+  // a player can have done is to remove its row.
+  claim if mine == was { now == theirs }
+  claim if theirs == was and was?.summary is none { now == mine }
+  claim if was?.summary is not none and mine != was and mine?.is_removed == true {
+    theirs?.summary is none or now?.is_removed == true
+  }
+
+  // A saved result stands, and an unsaved one gives way to nothing else.
+  claim if theirs is some(it) and it.summary is not none {
+    now?.chalked == it.chalked and now?.summary == it.summary
+  }
+
+  claim if mine is some(it) and it != was and it.summary is not none and theirs?.summary is none {
+    now?.chalked == it.chalked and now?.summary == it.summary
+  }
+
+  // A row that another tab removed stays gone.
+  claim if was is not none and theirs is none { not (now is some(it) and it.has_row()) }
+  claim if theirs is some(it) and it.summary is not none and it.is_removed { now == theirs }
+}
+
+spec fn has_chalk(entry: Entry?, tile: Int) -> Bool { entry is some(it) and it.chalked.has(tile) }
+
+fn chalk_in(entry: Entry?) -> Chalk { Set.of(entry?.chalked else []) }
+
 // Once a floor shows a result, it shows the same one whatever is written next.
 pub fn the_first_result_stands(take book: Notebook, yard: Courtyard, later: Entry) -> Bool {
   claim result

@@ -5,6 +5,7 @@ import ./game { Aspect }
 import ./kneeling { Kneeling }
 import ./moves
 import ./report { Report, in_millimeters }
+import ./saving
 import ./sharing
 
 pub view Results(report: Report) {
@@ -14,6 +15,12 @@ pub view Results(report: Report) {
     <p><strong>"{@tally.score()}"</strong>" / 100"</p>
     <h2>{report.remark()}</h2>
   </div>
+  if saving.has_unsaved_result(game.yard.plot) {
+    <p class="unsaved" role="alert">
+      "This result couldn't be saved on this device. It will be lost if you leave before there's "
+      "room for it."
+    </p>
+  }
   <dl class="discoveries">
     <div>
       <dt>"Branches found"</dt>

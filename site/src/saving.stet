@@ -1,4 +1,5 @@
 // Keeps the notebook in the browser, and the floor's name in the address.
+import json
 import router
 import storage
 import widgets/toasts
@@ -7,8 +8,66 @@ import ./courtyard { Courtyard, FloorNumber, Plot }
 import ./notebook { Notebook }
 import ./roots { Tree }
 
-live slot = storage.slot("notebook", Notebook())
-pub live book = @slot.value
+const storage_key = "notebook"
+
+live slot = storage.slot(storage_key, Notebook())
+
+// After a failed save the slot takes in no other tab's work, so this tab keeps its own `book` until
+// it can save again. That's the `saved` notebook, which was read from `text`, with this tab's work.
+data Draft { book: Notebook, saved: Notebook, text: Text? }
+
+var draft: Draft? = none
+pub live book = @draft?.book else @slot.value
+
+// This saves nothing, since the tab that it hears may be about to save again.
+live other_tabs = storage.watch(storage_key, on.outside_change: catch_up())
+
+// If no notebook can be read, no tab has removed any rows, and all of the draft is unsaved.
+fn catch_up() {
+  edit kept = @draft else return
+  text = Storage.get(:local, storage_key)
+  if text == kept.text { return }
+  saved = notebook_in(text)
+  if saved is some(newest) { kept.book = notebook.merged(kept.saved, kept.book, newest) }
+  kept.saved = saved else Notebook()
+  kept.text = text
+}
+
+fn notebook_in(text: Text?) -> Notebook? { json.try_decode<Notebook>(try text) }
+
+// Saves a change, along with any earlier ones that couldn't be saved.
+fn change<R: Owned>(make_change: pure fn(edit Notebook) -> R) -> R {
+  catch_up()
+  if @draft.take() is some(kept) {
+    var changed = kept.book
+    answer = make_change(edit changed)
+    @slot.set(changed)
+    if @slot.has_failed { @draft = Draft { ..kept, book: changed } }
+    return answer
+  }
+
+  answer = @slot.change(make_change)
+  if @slot.has_failed {
+    text = Storage.get(:local, storage_key)
+    @draft = Draft { book: @slot.value, saved: notebook_in(text) else Notebook(), text }
+  }
+
+  answer
+}
+
+pub fn has_unsaved_result(plot: Plot) -> Bool {
+  @draft is some(kept) and kept.book.is_lifted(plot) and not kept.saved.is_lifted(plot)
+}
+
+// There may be room by the time that the player leaves, and no next change to find it.
+task save_on_leaving {
+  run while @draft is not none
+
+  loop {
+    await Window.wait_for(["pagehide"])
+    change(_ => {})
+  }
+}
 
 // The slot copies such text to "notebook.unread" before it saves over it.
 task warn_if_unreadable {
@@ -31,26 +90,24 @@ fn plot_in_address() -> Plot? {
 pub fn put_in_address(plot: Plot) { router.replace("?tree={plot.tree.name}&floor={plot.number}") }
 
 pub fn note_visit(yard: Courtyard) {
-  @slot.change(it => {
+  change(it => {
     it.latest = yard.plot
     it.revise(yard)
   })
 }
 
 // Gives the touches that made a difference.
-pub fn touch(yard: Courtyard, touches: Touches) -> Touches {
-  @slot.change(it => it.touch(yard, touches))
-}
+pub fn touch(yard: Courtyard, touches: Touches) -> Touches { change(it => it.touch(yard, touches)) }
 
-pub fn lift(yard: Courtyard) { @slot.change(it => it.lift(yard)) }
+pub fn lift(yard: Courtyard) { change(it => it.lift(yard)) }
 
 // Gives the tiles whose chalk went with the row.
-pub fn remove(plot: Plot) -> List<Int> { @slot.change(it => it.remove(plot)) }
+pub fn remove(plot: Plot) -> List<Int> { change(it => it.remove(plot)) }
 
 // A long notebook is slow to save, so this lets the page be painted first, which takes two frames.
 pub action revise(yard: Courtyard) {
   overlap if running
 
   for _ in 0..2 { _ = await Window.next_frame() }
-  @slot.change(it => it.revise(yard))
+  change(it => it.revise(yard))
 }

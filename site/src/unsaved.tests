@@ -1,5 +1,5 @@
 // Work that couldn't be saved at first.
-import test_tabs { BrowserTab, css }
+import test_tabs { BrowserTab, css, wait }
 import ./plane { point }
 import ./player { chalk_count, notebook_rows, open_floor, remove_row, tap_chalk }
 
@@ -71,4 +71,90 @@ test "a lift that can't be saved shows its result and a warning, though one was 
   expect not is_warning(tab)
   tab.click("Lift the tiles")
   expect tab.texts(css(".falsely-marked dd")) == ["8"] and is_warning(tab)
+}
+
+test "the warning stays with a result until that's saved, which leaving does if there's room" {
+  set_time_limit(120s)
+  tab = open_floor("/?tree=fig&floor=2")
+  fail_to_save(tab)
+  for button in ["Lift the tiles", "Next floor"] { tab.click(button) }
+
+  expect not is_warning(tab)
+  for button in ["Notebook", "Fig 2"] { tab.click(button) }
+
+  expect is_warning(tab)
+  tab.set_storage_full(false)
+  tab.reload()
+  expect tab.texts(css(".falsely-marked dd")) == ["8"] and not is_warning(tab)
+}
+
+type Deed = chalk | lift | remove
+
+fn carry_out(tab: BrowserTab, deed: Deed) {
+  match deed {
+    :chalk => tap_chalk(tab, point(16, 8))
+    :lift => tab.click("Lift the tiles")
+    :remove => {
+      tab.click("Notebook")
+      remove_row(tab, "Fig 2")
+      tab.click("Close")
+    }
+  }
+}
+
+// The first tab has 8 tiles on fig 2 before its deed, and the second has the 4 that were saved.
+// This is the floor's chalk afterward, whether it's lifted, and whether it has a row.
+table after_clash(unsaved: Deed, saved: Deed) -> (Int, Bool, Bool) {
+  _       | :lift   => (4, true, true)
+  :chalk  | :chalk  => (12, false, true)
+  :lift   | :chalk  => (8, true, true)
+  :remove | :chalk  => (4, false, true)
+  :lift   | :remove => (8, true, false)
+  _       | :remove => (0, false, false)
+}
+
+fn state_of(tab: BrowserTab) -> (Int, Bool, Bool) {
+  has_row = notebook_rows(tab).any(row => row.starts_with("Fig 2"))
+  if tab.is_visible("Lift the tiles") { return (chalk_count(tab), false, has_row) }
+  marked = tab.texts(css(".falsely-marked dd"))[0].to_int() else panic("it isn't a number")
+  (marked, true, has_row)
+}
+
+test "on one floor, a saved result stands, and otherwise the unsaved work came first" {
+  set_time_limit(180s)
+  (unsaved, saved) = (Deed.all[each(0..Deed.all.size)], Deed.all[each(0..Deed.all.size)])
+  (first, second) = (open_floor("/?tree=fig&floor=2"), open_floor("/?tree=fig&floor=2"))
+  fail_to_save(first)
+  carry_out(first, unsaved)
+  first.set_storage_full(false)
+  carry_out(second, saved)
+  expect state_of(first) == after_clash(unsaved, saved)
+  expect is_warning(first) == (unsaved == :lift and saved != :lift)
+  first.click("Olive subtle")
+  expect state_of(second) == after_clash(unsaved, saved)
+}
+
+test "a tab that slept through another's save keeps that too, and saves nothing on hearing of one" {
+  set_time_limit(120s)
+  tab = open_floor("/?tree=fig&floor=2")
+  fail_to_save(tab)
+  tab.set_storage_full(false)
+  saved = tab.stored(:local, "notebook") else panic("nothing was saved")
+  theirs = saved.replace(`"entries":[`, `"entries":[{"plot":{"tree":"olive"},"chalked":[7]},`)
+  tab.store(:local, "notebook", theirs, is_heard: each(false, true))
+  wait(1s)
+  expect tab.stored(:local, "notebook") == theirs
+  tap_chalk(tab, point(16, 8))
+  expect notebook_rows(open_floor()) == ["Fig 2 Not lifted", "Olive 1 Not lifted"]
+}
+
+test "the work isn't taken for removed if the saved notebook is cleared or damaged meanwhile" {
+  set_time_limit(120s)
+  tab = open_floor("/?tree=fig&floor=2")
+  fail_to_save(tab)
+  tab.set_storage_full(false)
+  left: Text? = each(none, "[damaged")
+  tab.store(:local, "notebook", left)
+  tap_chalk(tab, point(16, 8))
+  expect chalk_count(open_floor()) == 12 and tab.stored(:local, "notebook.unread") == left
 }
