@@ -108,6 +108,19 @@ The others are these:
 - A tab that's still running the page from before rows could be removed lists every lifted floor,
   and brings their rows back if it saves.
 
+## Presses
+
+One rule always holds:
+
+- Only a press that was meant for the floor, with a finger, a pen, the left button or the keys, makes
+  a stroke.
+
+The others are these:
+
+- The floor and the plan ignore the rest of a double click or tap that began on anything else, such
+  as a dialog's "Close". That's a press within half a second of the first, and within 8 pixels of it,
+  or 24 for a finger or a pen.
+
 ## The view
 
 Three rules always hold:

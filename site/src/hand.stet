@@ -7,6 +7,7 @@ import ./game
 import ./lamp
 import ./pinch
 import ./plane { Point, distance, floor_middle, floor_width, nearest_on_floor, point }
+import ./presses
 import ./roots
 import ./zooming
 
@@ -83,6 +84,7 @@ fn grip_at(in_frame: Point, button: Int) -> Grip? {
 // Unless a second finger starts a pinch, the first has the floor until it lifts, so that the second
 // can't drag a line across it.
 pub fn press(event: PointerEvent) {
+  if presses.is_left_over(event) { return }
   if event.touch and @landing is some(first) { start_pinch(copy first) }
   if pinch.is_on { return pinch.press(event) }
   if @drag is some(drag) and drag.pointer != event.id { return }

@@ -5,6 +5,7 @@ import ./game
 import ./hand
 import ./lamp
 import ./plane { floor_middle, floor_width }
+import ./presses
 import ./roots
 import ./viewport { closest_zoom }
 import ./zooming
@@ -48,7 +49,7 @@ view Plan() {
       role="img"
       aria-label="A plan of the floor, with the view, the lamp and the tree"
       on.pointerdown={
-        if event.button == 0 { @pointer = event.id }
+        if event.button == 0 and not presses.is_left_over(event) { @pointer = event.id }
         center_on(event)
       }
       on.pointermove={center_on(event)}

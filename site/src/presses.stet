@@ -1,0 +1,33 @@
+// Tells a press that's meant for the floor or the plan from one that only lands there.
+import browser
+import ./plane { Point, distance, point }
+
+// Where a press ended in the window, in pixels, and when, in milliseconds.
+data Click { at: Point, time: F64 }
+
+// The two halves of a double click are this close. Those of a tap can be further apart.
+const double_click_time = 500.0
+const mouse_slack = 8.0
+const finger_slack = 24.0
+
+// The latest press on anything else, such as a dialog that may since have gone.
+var elsewhere: Click? = none
+
+// This listens to the whole document, since Stet's notices are outside the page's own elements.
+task watch_presses {
+  document.on_pointerup(event => {
+    if event.target?.as<Element>()?.closest(".floor, .plan") is none {
+      // In a page test, the browser's own event isn't stamped by the page's clock.
+      time = window.performance.now()
+      @elsewhere = Click { at: point(event.client_x, event.client_y), time }
+    }
+  })
+}
+
+// Whether this is the rest of a double click or tap that began on something else.
+pub fn is_left_over(event: PointerEvent) -> Bool {
+  first = @elsewhere else return false
+  slack = if event.touch or event.pen { finger_slack } else { mouse_slack }
+  event.time_stamp - first.time < double_click_time
+    and distance(point(event.client_x, event.client_y), first.at) < slack
+}
