@@ -20,7 +20,63 @@ async function rightDragAfterStroke(tab) {
   assert.equal((await tab.state()).chalked, 0);
 }
 
+// Every order of three presses and releases, with one more of the left button.
+const buttons = ["left", "right", "middle"];
+const orders = buttons.flatMap(a => buttons.flatMap(b => buttons.map(c => [a, b, c, "left"])));
+
+// What a drag changes once `button` has gone down or up. `usual` is what a plain left drag changes.
+function effectAfter(effect, button, held, usual, canSlide) {
+  if (held.size == 0) return "nothing";
+  const isFirst = held.size == 1 && held.has(button);
+  if (isFirst && button == "left") return usual;
+  const leftLetsGo = effect == usual && !held.has("left");
+  if (!isFirst && !leftLetsGo) return effect;
+  return held.has("right") && canSlide ? "corner" : "nothing";
+}
+
+async function everyOrder(tab, { tool, isZoomed, on, usual }) {
+  await tab.click(tool);
+  for (const order of orders) {
+    for (const label of ["Wash off", "Zoom out"]) await tab.click(label);
+    if (isZoomed) await tab.click("Zoom in");
+    await tab.pointAt(12, 6, on);
+    let effect = "nothing";
+    for (const [step, button] of order.entries()) {
+      await (tab.held.has(button) ? tab.up(button) : tab.down(button));
+      effect = effectAfter(effect, button, tab.held, usual, isZoomed && on == ".floor");
+      const before = await tab.state();
+      await tab.pointAt(16 + 4 * step, 6, on);
+      const after = await tab.state();
+      const changed = Object.keys(after).filter(it => `${after[it]}` != `${before[it]}`);
+      const where = `${tool} on ${on}, after ${order.slice(0, step + 1)}`;
+      assert.equal(`${where}: ${changed.join() || "nothing"}`, `${where}: ${effect}`);
+    }
+
+    for (const button of [...tab.held]) await tab.up(button);
+  }
+}
+
+// A browser's menu can take the left button's release, so that the page never hears of it.
+async function unheardRelease(tab) {
+  for (const label of ["Chalk", "Wash off", "Zoom out"]) await tab.click(label);
+  await tab.pointAt(35, 5);
+  await tab.down("left");
+  tab.held.clear();
+  await tab.pointAt(25, 5);
+  assert.equal((await tab.state()).chalked, 3);
+}
+
 await withChromium(async open => {
   const tab = await open("/?tree=fig&floor=1");
+
+  // The menu would take the events that follow a right press.
+  await tab.run(() => addEventListener("contextmenu", event => event.preventDefault()));
   await rightDragAfterStroke(tab);
+  for (const isZoomed of [false, true]) {
+    await everyOrder(tab, { tool: "Chalk", isZoomed, on: ".floor", usual: "chalked" });
+    await everyOrder(tab, { tool: "Lamp", isZoomed, on: ".floor", usual: "lamp" });
+  }
+
+  await everyOrder(tab, { tool: "Chalk", isZoomed: true, on: ".plan svg", usual: "corner" });
+  await unheardRelease(tab);
 });
