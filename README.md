@@ -5,7 +5,7 @@ glints, small shadows and opened joints, and chalk where you think the roots run
 tiles to see the root system, the branches that you found and the shallowest bulge that you noticed.
 
     stet run --watch    # serves it at http://127.0.0.1:8080
-    stet test           # needs Chromium
+    stet test --scripts # needs Chromium
     stet release        # writes the site to site/dist
 
 It's written in Stet, and needs Node 22.15 or later to build. Stet's pages are experimental, and
@@ -120,6 +120,9 @@ The others are these:
 - The floor and the plan ignore the rest of a double click or tap that began on anything else, such
   as a dialog's "Close". That's a press within half a second of the first, and within 8 pixels of it,
   or 24 for a finger or a pen.
+- A stroke, a drag of the lamp or a drag on the plan ends when the left button comes up, whatever
+  else is held. If the right button is down on the floor, it then slides the view, or does nothing
+  at 1×.
 
 ## The view
 
@@ -245,8 +248,9 @@ These are the rules:
   should be saved and shown after each step.
 - All that the page does and shows: dragging, touch, keys, undo, saving, several tabs, full storage,
   removing rows, zooming, pinching, the plan, the figures, the marks, the legend and the uncovered
-  roots. A page test can't drag with the right button, so that was tried by hand, as was the lamp's
-  speed.
+  roots. The lamp's speed was tried by hand.
+- Double clicks and taps on everything that covers the floor, and the mouse's three buttons in every
+  order. A page test can't hold the right button, so test/buttons.mjs drives Chromium itself.
 
 ## The code
 
@@ -257,7 +261,7 @@ It's all in site/src, with each file's tests beside it.
 | The rules | ground, scoring, findings, report, chalking, notebook, viewport |
 | Making a puzzle | courtyard, from scenes, shapes, laying, mosaic, roots, heave and slabs |
 | Lighting each pixel, as Wasm | relief, from surface, paving, earth and lighting |
-| The state | game, moves, hand, pinch, zooming, lamp, saving |
+| The state | game, moves, hand, presses, pinch, zooming, lamp, saving |
 | The canvases | picture, marks, lifting, trench, pens |
 | The views | app, stage, masthead, toolbox, kneeling, results, excavation, journal, keys, sharing |
 

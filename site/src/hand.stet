@@ -7,7 +7,7 @@ import ./game
 import ./lamp
 import ./pinch
 import ./plane { Point, distance, floor_middle, floor_width, nearest_on_floor, point }
-import ./presses
+import ./presses { Button }
 import ./roots
 import ./zooming
 
@@ -32,9 +32,6 @@ type Aim = by_pointer(in_frame: Point) | by_keys(on_floor: Point)
 
 // A finger that has moved this many pixels is drawing, and can't start a pinch.
 const pinch_slack = 10.0
-
-const main_button = 0
-const right_button = 2
 
 var picked = Tool.lamp
 
@@ -74,8 +71,8 @@ fn is_on_lamp(in_frame: Point) -> Bool {
 
 // At 1× there's nowhere to slide, so the right button is left to the browser's menu.
 fn grip_at(in_frame: Point, button: Int) -> Grip? {
-  if button == right_button and zooming.seen.is_zoomed() { return Grip.sliding }
-  if button != main_button { return none }
+  if button == Button.right.number and zooming.seen.is_zoomed() { return Grip.sliding }
+  if button != Button.left.number { return none }
   if game.shows_roots { return Grip.sliding }
   if is_on_lamp(in_frame) { return :on_lamp(lamp.at - zooming.seen.on_floor(in_frame)) }
   if @tool == :lamp { :on_lamp(point(0, 0)) } else { :stroking }
@@ -125,6 +122,16 @@ pub fn move(event: PointerEvent) {
   at = zooming.seen.on_floor(in_frame)
   @aim = :by_pointer(in_frame)
   last = @drag else return
+
+  // A tool goes only as far as the left button does. The right one then takes over if it's down.
+  if last.grip != :sliding and not presses.is_held(event, :left) {
+    let_go()
+    if presses.is_held(event, :right) and grip_at(in_frame, Button.right.number) is some(grip) {
+      @drag = Drag { ..last, grip, in_frame, on_floor: at }
+    }
+
+    return
+  }
 
   // If the view has moved the floor from under the pointer, the tool would jump across the gap.
   if distance(zooming.seen.in_frame(last.on_floor), last.in_frame) > 0.5 {

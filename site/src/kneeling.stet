@@ -40,7 +40,12 @@ view Plan() {
   live tree = roots.entry(game.yard.branches)
 
   fn center_on(event: PointerEvent) {
-    if @pointer == event.id { zooming.slide(hand.place_in_frame(event), floor_middle) }
+    if @pointer != event.id { return }
+    if presses.is_held(event, :left) {
+      zooming.slide(hand.place_in_frame(event), floor_middle)
+    } else {
+      @pointer = none
+    }
   }
 
   <figure class="plan">

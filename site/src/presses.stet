@@ -2,6 +2,12 @@
 import browser
 import ./plane { Point, distance, point }
 
+// Each button's `number` in a press, and its `bit` among those that are held.
+pub table Button | number: Int | bit: Int {
+  left           | 0           | 1
+  right          | 2           | 2
+}
+
 // Where a press ended in the window, in pixels, and when, in milliseconds.
 data Click { at: Point, time: F64 }
 
@@ -30,4 +36,11 @@ pub fn is_left_over(event: PointerEvent) -> Bool {
   slack = if event.touch or event.pen { finger_slack } else { mouse_slack }
   event.time_stamp - first.time < double_click_time
     and distance(point(event.client_x, event.client_y), first.at) < slack
+}
+
+// A browser reports a press only for the first button down, and a release only for the last one up.
+// Any others come as moves. A finger or a pen that's touching counts as the left button.
+pub fn is_held(event: PointerEvent, button: Button) -> Bool {
+  mouse = browser.event_of(event.handle)?.as<MouseEvent>() else panic("the event is over")
+  (mouse.buttons & button.bit) != 0
 }
