@@ -103,7 +103,7 @@ The others are these:
   New chalk gives the floor a row again, at the top.
 - A lifted floor loses only its row, and loses it for good. Its first result still stands, since the
   player has seen its roots. So the floor still opens on that result, it can't be lifted again, and
-  "Next floor" still passes over it.
+  "Next floor" still passes over it. The question says so first.
 - If another tab lifts the floor while the question is open, it's removed as a lifted floor.
 - A tab that's still running the page from before rows could be removed lists every lifted floor,
   and brings their rows back if it saves.

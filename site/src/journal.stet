@@ -27,6 +27,11 @@ live rows = saving.book.rows().map(row_for).reversed()
 
 fn remove_button_id(plot: Plot) -> HtmlName { "remove-{plot.tree.name}-{plot.number}" }
 
+table cost_of_removing(is_lifted: Bool) -> Str {
+  false => "Its chalk will be washed off."
+  true  => "Its row can't be brought back. Its result still stands, so the floor can't be played again."
+}
+
 pub view Journal(on.close) {
   live columns = [
     data_table.column("floor", "Floor"),
@@ -53,7 +58,7 @@ pub view Journal(on.close) {
     asked_at = place_of(row) else return
     if not await dialog.confirm(
       "Remove {row.floor} from the notebook?",
-      detail: if row.score is none { "Its chalk will be washed off." } else { "" },
+      detail: cost_of_removing(row.score is not none),
       accept: "Remove it",
       decline: "Keep it",
       is_destructive: true,

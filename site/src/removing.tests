@@ -73,7 +73,10 @@ test "a lifted floor's row stays gone after a reload, and after another floor is
   tab = play_four_floors()
   tab.click("Notebook")
   tab.click("Remove Cypress 1")
-  expect question(tab) == ["Remove Cypress 1 from the notebook? Keep it Remove it"]
+  expect question(tab) == [
+    "Remove Cypress 1 from the notebook? Its row can't be brought back. "
+      + "Its result still stands, so the floor can't be played again. Keep it Remove it",
+  ]
   tab.click("Remove it")
   expect listed_rows(tab) == [fig_2, olive_1, fig_1]
   expect tab.address() == "/?tree=fig&floor=2" and chalk_count(tab) == 4
