@@ -14,8 +14,27 @@ pub fn ring_place(yard: Courtyard, finding: Finding) -> Point? {
   yard.slabs[try finding.peak].tile.center
 }
 
+// `at` is a label's middle, and `joined_to` is where a line from there ends, if it has one.
+pub data Label { at: Point, joined_to: Point? = none }
+
+pub fn labels(branches: [Branch]) -> List<Label> {
+  claim result.size == branches.size
+  claim every later in 0..result.size {
+    every earlier in 0..later { are_apart(result[later].at, result[earlier].at) }
+  }
+
+  // Every label is beside its own branch, or joined to it.
+  claim every i, label in result {
+    any node in branches[i].nodes {
+      distance(node.at, label.at) <= 3.0 or label.joined_to == node.at
+    }
+  }
+
+  label_places(branches).map(at => Label { at })
+}
+
 // Each label takes the best place for its branch that doesn't touch an earlier one.
-pub fn label_places(branches: [Branch]) -> List<Point> {
+fn label_places(branches: [Branch]) -> List<Point> {
   claim result.size == branches.size
   claim every later in 0..result.size {
     every earlier in 0..later { are_apart(result[later], result[earlier]) }
