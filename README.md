@@ -53,6 +53,8 @@ remark is "More chalk than root". A scribble finds no branch and notices no bulg
 - A found branch's bulge is the rise of the highest of its raised tiles that has chalk. The
   shallowest bulge noticed is the least of those, and the ring is on that tile. A tie goes to the
   earliest branch, and then to the earliest tile in the order of laying.
+- Every label is beside its own branch. Its middle is within 3 tile widths of that, and no other
+  branch is nearer, so none needs a line to join it.
 
 The other rules and limits are these:
 
@@ -223,8 +225,9 @@ These are the rules:
   fails.
 - A saved notebook that can't be read, or has two entries for a floor, is set aside for an empty
   one, and the player is told. Its text is kept in the browser's storage, as "notebook.unread".
-- Each branch's label has to find a clear place. That the places are then apart is proved, and that
-  the labels fit in them is only tested, at a laptop's size.
+- Each branch's label has to find a clear place beside it. That the places are then apart, and each
+  beside its own branch, is proved. slow/every_floor.stet checks that every floor has such places.
+  That the labels are drawn there and fit is only tested, at a laptop's size.
 
 ## What's only tested
 

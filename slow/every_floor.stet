@@ -1,7 +1,8 @@
 // Makes all 29,997 floors, to check that each can be made and is still as it was first published.
 // site/src/pinned.tests does that for a sample, and says why it matters. It also checks that each
-// of their tiles can be tapped alone at 4×. Run this after any change to how floors are made or
-// strokes touch them, or to the toolchain. It takes a few minutes on four cores.
+// of their tiles can be tapped alone at 4×, and that each label finds a place. Run this after any
+// change to how floors are made, touched or labeled, or to the toolchain. It takes a few minutes on
+// four cores.
 //
 //     stet build slow/every_floor.stet && tmp/every_floor
 import crc { crc32 }
@@ -9,6 +10,7 @@ import parallel
 import /site/src/courtyard { Courtyard, FloorNumber, Plot }
 import /site/src/crowd { Crowd }
 import /site/src/roots { Tree }
+import /site/src/trench
 import /site/src/viewport { Viewport }
 
 table published(tree: Tree) -> u32 {
@@ -35,6 +37,7 @@ fn check_taps(yard: Courtyard) {
 fn floor_checksum(plot: Plot) -> u32 {
   yard = Courtyard(plot)
   check_taps(yard)
+  if trench.label_places(yard.branches).size != yard.branches.size { panic("a label is missing") }
   beds = yard.ground.beds
   lines = beds.map(bed => if bed is :root(branch, push) { "{branch} {push}" } else { "bare" })
   crc32(0, lines.join("\n"))

@@ -33,14 +33,14 @@ pub view Excavation(report: Report) {
 }
 
 view Labels(report: Report) {
-  live labels = trench.labels(game.yard.branches)
+  live places = trench.label_places(game.yard.branches)
 
   if report.shallowest() is some(least) and trench.ring_place(game.yard, least) is some(at) {
     <span class="ring" style.left="{percent(at).x}%" style.top="{percent(at).y}%"></span>
   }
   <ul aria-label="Branches">
     for finding in report.branches {
-      place = @labels[finding.branch].at
+      place = @places[finding.branch]
       outcome = finding.outcome(report.tally)
       <li
         class="branch-{outcome.name}"

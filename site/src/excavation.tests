@@ -1,11 +1,11 @@
-import test_tabs { BoundingBox, BrowserTab, css, open_blank_tab, wait }
+import test_tabs { BrowserTab, css, open_blank_tab, wait }
 import ./courtyard { Courtyard, Plot }
 import ./ground { Bed }
 import ./plane { Point, distance, point }
 import ./player {
   center_view, click_zoom, color_on, credit, crest_of, drag_along, exact_lamp_place, finger_down,
-  finger_move, in_pixels, is_viewing, lamp_place, lift_with, open_floor, point_to, ringed_tiles,
-  tiles_where, trace_and_lift, view_edges, wheel_in_over,
+  finger_move, is_viewing, lamp_place, lift_with, open_floor, point_to, ringed_tiles, tiles_where,
+  trace_and_lift, view_edges, wheel_in_over,
 }
 
 with test_tabs
@@ -132,17 +132,12 @@ test "tapping each raised tile at 4× scores 100, and the result can be looked a
   expect view_edges(tab) == [0.0, 42.0, 0.0, 42.0]
 }
 
-fn middle_on_floor(tab: BrowserTab, box: BoundingBox) -> Point {
-  floor = tab.bounding_box(css(".floor"))
-  [left, right, top, _] = view_edges(tab) else panic("a view has four edges")
-  middle = point(box.x + box.width / 2.0 - floor.x, box.y + box.height / 2.0 - floor.y)
-  point(left, top) + middle * ((right - left) / floor.width)
-}
-
 // Where the middle of a label is on the floor, and its size in pixels.
 fn label_at(tab: BrowserTab, index: Size) -> (Point, Point) {
-  box = tab.bounding_boxes(css(".excavation li"))[index]
-  (middle_on_floor(tab, box), point(box.width, box.height))
+  (floor, box) = (tab.bounding_box(css(".floor")), tab.bounding_boxes(css(".excavation li"))[index])
+  [left, right, top, _] = view_edges(tab) else panic("a view has four edges")
+  middle = point(box.x + box.width / 2.0 - floor.x, box.y + box.height / 2.0 - floor.y)
+  (point(left, top) + middle * ((right - left) / floor.width), point(box.width, box.height))
 }
 
 test "zoomed in, the roots are drawn afresh, and a label keeps its place and its size" {
@@ -221,19 +216,7 @@ fn distance_to_branch(yard: Courtyard, branch: Size, at: Point) -> F64 {
   gaps.min_by(gap => gap) else panic("a branch has no nodes")
 }
 
-// Whether a line runs from the middle of a branch's label to that branch.
-fn is_joined(tab: BrowserTab, yard: Courtyard, branch: Size) -> Bool {
-  lines = css(".excavation line")
-  label = label_at(tab, branch).0
-  tab.count(lines) > 0 and tab.bounding_boxes(lines).any(box => {
-    (middle, size) = (middle_on_floor(tab, box), point(box.width, box.height))
-    span = (middle - label) * 2.0
-    pixels = (in_pixels(tab, label + span) - in_pixels(tab, label)).map(it => it.abs())
-    distance(pixels, size) < 3.0 and distance_to_branch(yard, branch, label + span) < 0.2
-  })
-}
-
-test "on the most crowded floors, each label is beside its own branch or joined to it" {
+test "on the most crowded floors, each label is beside its own branch" {
   set_time_limit(120s)
   yard = Courtyard(Plot { tree: :cypress, number: each(4470, 4213, 8168) })
   tab = open_floor("/?tree=cypress&floor={yard.plot.number}")
@@ -248,7 +231,7 @@ test "on the most crowded floors, each label is beside its own branch or joined 
   labels = tab.bounding_boxes(css(".excavation li"))
   expect labels.size == 10 and tab.texts(css(".excavation li"))[9] == "too deep"
   for i, label in labels {
-    expect distance_to_branch(yard, i, label_at(tab, i).0) <= 3.0 or is_joined(tab, yard, i)
+    expect distance_to_branch(yard, i, label_at(tab, i).0) <= 3.0
     expect not labels[..i].any(other => other.overlaps(label))
   }
 }

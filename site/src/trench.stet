@@ -14,40 +14,52 @@ pub fn ring_place(yard: Courtyard, finding: Finding) -> Point? {
   yard.slabs[try finding.peak].tile.center
 }
 
-// `at` is a label's middle, and `joined_to` is where a line from there ends, if it has one.
-pub data Label { at: Point, joined_to: Point? = none }
-
-pub fn labels(branches: [Branch]) -> List<Label> {
-  claim result.size == branches.size
-  claim every later in 0..result.size {
-    every earlier in 0..later { are_apart(result[later].at, result[earlier].at) }
-  }
-
-  // Every label is beside its own branch, or joined to it.
-  claim every i, label in result {
-    any node in branches[i].nodes {
-      distance(node.at, label.at) <= 3.0 or label.joined_to == node.at
-    }
-  }
-
-  label_places(branches).map(at => Label { at })
-}
-
-// Each label takes the best place for its branch that doesn't touch an earlier one.
-fn label_places(branches: [Branch]) -> List<Point> {
+// If earlier labels crowd one out, they give way to its best place, and the placing starts again.
+pub fn label_places(branches: [Branch]) -> List<Point> {
   claim result.size == branches.size
   claim every later in 0..result.size {
     every earlier in 0..later { are_apart(result[later], result[earlier]) }
   }
 
+  // Every label is within 3 tiles of its own branch, and no other is nearer.
+  claim every i, at in result {
+    any own in branches[i].nodes {
+      distance(own.at, at) <= 3.0 and every other in branches {
+        every node in other.nodes { not (distance(node.at, at) < distance(own.at, at)) }
+      }
+    }
+  }
+
+  var choices = branches.map(places_for)
+  loop {
+    placed = place_in_turn(branches, choices)
+    crowded_out = placed.size
+    if crowded_out == branches.size { return placed }
+    best = choices[crowded_out].first_where(at => is_beside(at, branches, crowded_out))
+      else panic("every floor has room for each label beside its branch")
+    for earlier in 0..crowded_out { choices[earlier].retain(at => are_apart(best, at)) }
+  }
+}
+
+// Each label takes its best place that doesn't touch an earlier one. This stops at one that has
+// none.
+fn place_in_turn(branches: [Branch], choices: [List<Point>]) -> List<Point> {
   var placed = List<Point>()
-  for branch in branches {
-    place = places_for(branch).first_where(at => placed.all(other => are_apart(at, other)))
-      else panic("the floor has room for twice as many labels as a tree has branches")
+  for i in 0..branches.size {
+    place = choices[i].first_where(
+      at => placed.all(other => are_apart(at, other)) and is_beside(at, branches, i)
+    ) else break
     placed.push(place)
   }
 
   placed
+}
+
+// That's within 3 tiles, less a little for the screen's rounding, with no other branch nearer.
+fn is_beside(at: Point, branches: [Branch], index: Size) -> Bool {
+  nearest = branches[index].nodes.min_by(node => distance(node.at, at)) else return false
+  gap = distance(nearest.at, at)
+  gap <= 2.9 and not roots.is_near(branches, at, gap)
 }
 
 // The best come first: those along the branch from its tip, and then the rest of the floor. That
