@@ -248,7 +248,8 @@ These are the rules:
   it, and a deep root changes none of its pixels.
 - One stroke along each branch scores at least 85, on a sample of floors.
 - Random sessions in two tabs, with storage that fills and empties, agree with a plain model of what
-  should be saved and shown after each step.
+  should be saved and shown after each step. test/full_storage.mjs fills the browser's real storage,
+  beside a notebook of 3,500 floors.
 - All that the page does and shows: dragging, touch, keys, undo, saving, several tabs, full storage,
   removing rows, zooming, pinching, the plan, the figures, the marks, the legend and the uncovered
   roots. The lamp's speed was tried by hand.
