@@ -80,11 +80,13 @@ One rule always holds:
 The others are these:
 
 - The tab warns once, and keeps the work. It saves that with its next change, or as the page is
-  left, if there's room by then. Meanwhile it shows what other tabs save, below its own unsaved rows.
+  left, if there's room by then. Meanwhile it shows what other tabs save, below its own unsaved
+  rows.
 - A result that isn't saved has a warning of its own, under the score, until it is.
 - If another tab has changed the same floor, a result that's already saved stands. **Otherwise the
   unsaved work counts as having come first.** So both tabs' strokes are kept, an unsaved lift stands
-  without the other tab's later chalk, and the other tab's "Remove" takes the unsaved work's row too.
+  without the other tab's later chalk, and the other tab's "Remove" takes the unsaved work's row
+  too.
 - If the saved notebook is cleared or damaged meanwhile, all that the tab has counts as unsaved.
 
 ## Removing a row
@@ -105,7 +107,7 @@ The others are these:
   New chalk gives the floor a row again, at the top.
 - A lifted floor loses only its row, and loses it for good. Its first result still stands, since the
   player has seen its roots. So the floor still opens on that result, it can't be lifted again, and
-  "Next floor" still passes over it. The question says so first.
+  "Next floor" still passes over it. The question warns of this.
 - If another tab lifts the floor while the question is open, it's removed as a lifted floor.
 - A tab that's still running the page from before rows could be removed lists every lifted floor,
   and brings their rows back if it saves.
@@ -114,14 +116,14 @@ The others are these:
 
 One rule always holds:
 
-- Only a press that was meant for the floor, with a finger, a pen, the left button or the keys, makes
-  a stroke.
+- Only a press that was meant for the floor, with a finger, a pen, the left button or the keys,
+  makes a stroke.
 
 The others are these:
 
 - The floor and the plan ignore the rest of a double click or tap that began on anything else, such
-  as a dialog's "Close". That's a press within half a second of the first, and within 8 pixels of it,
-  or 24 for a finger or a pen.
+  as a dialog's "Close". That's a press within half a second of the first, and within 8 pixels of
+  it, or 24 for a finger or a pen.
 - A stroke, a drag of the lamp or a drag on the plan ends when the left button comes up, whatever
   else is held. If the right button is down on the floor, it then slides the view, or does nothing
   at 1×.
@@ -194,9 +196,9 @@ These are the rules:
 - **Removing a row.** The other rows stay in the same order, and no other floor's chalk or result
   changes. An unfinished floor is left with no chalk, and a lifted one keeps its chalk and result. A
   floor that has no row gets none when another is chalked, lifted, opened or removed. A lifted floor
-  can lose its row only through the notebook's dialog, in this tab or another, but an unfinished one
-  also loses it when its last chalk is wiped, washed off or undone. Asking first, the focus and Undo
-  are only tested.
+  can lose its row only through the notebook's dialog or a merge of unsaved work, but an unfinished
+  one also loses it when its last chalk is wiped, washed off or undone. Asking first, the focus and
+  Undo are only tested.
 - **Unsaved work.** When it's merged with what other tabs have saved, a floor that this tab didn't
   change is as they left it, and an unfinished one that they didn't change is as this tab left it. A
   saved result stands, and an unsaved one gives way only to that. A row that they removed stays
@@ -253,8 +255,9 @@ These are the rules:
 - All that the page does and shows: dragging, touch, keys, undo, saving, several tabs, full storage,
   removing rows, zooming, pinching, the plan, the figures, the marks, the legend and the uncovered
   roots. The lamp's speed was tried by hand.
-- Double clicks and taps on everything that covers the floor, and the mouse's three buttons in every
-  order. A page test can't hold the right button, so test/buttons.mjs drives Chromium itself.
+- Double clicks and taps that close each dialog or the warning, and every order of three presses and
+  releases of the mouse's buttons. A page test can't hold the right button, so test/buttons.mjs
+  drives Chromium itself.
 
 ## The code
 
