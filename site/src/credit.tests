@@ -96,3 +96,27 @@ test "the ring passes over an earlier tile that's just as high, if that one has 
   tab = lift_with(yard, tiles_where(yard, bed => bed is :root(6, _)).filter(tile => tile != 430))
   expect ringed_tiles(tab, yard) == [1054]
 }
+
+// Fig 1's score and remark, with chalk on just so many of its raised tiles.
+fn judgment_of(count: Size) -> Text {
+  yard = Courtyard(Plot {})
+  tab = lift_with(yard, tiles_where(yard, bed => bed.is_raised())[..count])
+  (tab.texts(css(".score strong")) + tab.texts(css(".score h2"))).join(": ")
+}
+
+test "each remark goes with its own range of scores" {
+  set_time_limit(120s)
+  (count, judgment) = each(
+    (206, "100: Not a tile out of place"),
+    (176, "85: You read it like a map"),
+    (175, "84: A keen eye"),
+    (145, "70: A keen eye"),
+    (144, "69: A sound tracing"),
+    (103, "50: A sound tracing"),
+    (102, "49: The tree kept some secrets"),
+    (3, "1: The tree kept some secrets"),
+    (2, "0: The tree kept its secret"),
+  )
+
+  expect judgment_of(count) == judgment
+}

@@ -1,7 +1,9 @@
-import test_tabs { css }
+import test_tabs { css, role }
 import ./courtyard { Courtyard }
 import ./plane { point }
-import ./player { crest_of, drag_along, listed_rows, open_floor, trace_and_lift }
+import ./player {
+  crest_of, drag_along, lift_with, listed_rows, open_floor, tap_chalk, tiles_where, trace_and_lift,
+}
 
 with test_tabs
 
@@ -24,4 +26,23 @@ test "the notebook lists each floor's figures, newest first, and opens one again
   expect table.width < frame.width
   tab.click("Fig 1")
   expect tab.texts(css(".score strong")) == [score] and tab.count(css("dialog")) == 0
+}
+
+test "sorting by score leaves an unlifted floor last, and lasts until the notebook is closed" {
+  set_time_limit(180s)
+  yard = Courtyard(Plot {})
+  tab = lift_with(yard, tiles_where(yard, bed => bed.is_raised()))
+  tab.click("Olive subtle")
+  tap_chalk(tab, point(35, 5))
+  for button in ["Cypress faint", "Lift the tiles", "Lift them", "Notebook"] { tab.click(button) }
+
+  floors = css("tbody .link")
+  expect tab.texts(floors) == ["Cypress 1", "Olive 1", "Fig 1"]
+  tab.click(role(:button, "Score"))
+  expect tab.texts(floors) == ["Cypress 1", "Fig 1", "Olive 1"]
+  tab.click(role(:button, "Score"))
+  expect tab.texts(floors) == ["Fig 1", "Cypress 1", "Olive 1"]
+  for button in ["Close", "Notebook"] { tab.click(button) }
+
+  expect tab.texts(floors) == ["Cypress 1", "Olive 1", "Fig 1"]
 }

@@ -1,6 +1,6 @@
 import test_tabs { css, open_blank_tab, open_tab, wait }
 import ./courtyard { Courtyard }
-import ./player { crest_of, open_floor, trace_and_lift }
+import ./player { crest_of, notebook_rows, open_floor, remove_row, trace_and_lift }
 
 test "a challenge has the player's figures, and a link to the same floor" with test_tabs {
   tab = trace_and_lift([crest_of(Courtyard(Plot {}), 0)])
@@ -44,4 +44,19 @@ test "however the page was opened, its address gives a friend the floor that it 
   for part in [".floor-name p", ".trees [aria-pressed=true]"] {
     expect friend.texts(css(part)) == tab.texts(css(part))
   }
+}
+
+test "a floor that has lost its row still gives a challenge, which doesn't bring the row back"
+    with test_tabs {
+  set_time_limit(120s)
+  tab = open_floor("/?tree=cypress&floor=1")
+  for button in ["Lift the tiles", "Lift them", "Notebook"] { tab.click(button) }
+
+  remove_row(tab, "Cypress 1")
+  for button in ["Close", "Challenge a friend"] { tab.click(button) }
+
+  (boast, link) = (tab.copied() else "").cut_last(' ')
+  expect boast == "I found 0 of 9 branches beneath The Dolphin, and scored 0. Can you do better?"
+  expect link is some(it) and it.starts_with("http") and it.ends_with("/?tree=cypress&floor=1")
+  expect tab.is_visible("Copied your score, and a link to this floor.") and notebook_rows(tab) == []
 }

@@ -1,7 +1,7 @@
 // Work that couldn't be saved at first.
 import test_tabs { BrowserTab, css, wait }
 import ./plane { point }
-import ./player { chalk_count, notebook_rows, open_floor, remove_row, tap_chalk }
+import ./player { chalk_count, drag_along, notebook_rows, open_floor, remove_row, tap_chalk }
 
 with test_tabs
 
@@ -157,4 +157,25 @@ test "the work isn't taken for removed if the saved notebook is cleared or damag
   tab.store(:local, "notebook", left)
   tap_chalk(tab, point(16, 8))
   expect chalk_count(open_floor()) == 12 and tab.stored(:local, "notebook.unread") == left
+}
+
+test "strokes that were merged with another tab's can still be undone, one at a time" {
+  set_time_limit(180s)
+  first = open_floor("/?tree=fig&floor=2")
+  tap_chalk(first, point(8, 8))
+  second = open_floor("/?tree=fig&floor=2")
+  first.set_storage_full(true)
+  tap_chalk(first, point(12, 8))
+  first.click("Sponge")
+  drag_along(first, [point(8, 8)])
+  expect chalk_count(first) == 4
+  first.click("Dismiss")
+  first.set_storage_full(false)
+  tap_chalk(second, point(16, 8))
+  expect [first, second].map(chalk_count) == [8, 8]
+  first.click("Undo")
+  expect [first, second].map(chalk_count) == [12, 12]
+  first.click("Undo")
+  first.reload()
+  expect [first, second].map(chalk_count) == [8, 8]
 }
