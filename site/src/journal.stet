@@ -3,9 +3,9 @@ import fields
 import extra/data_table
 import widgets/dialog
 import ./courtyard { Plot }
+import ./entries { Entry }
 import ./game
 import ./moves
-import ./notebook { Entry }
 import ./report { in_millimeters }
 import ./saving
 import ./zooming

@@ -2,50 +2,9 @@
 import json { Json }
 import ./chalking { Touches }
 import ./courtyard { Courtyard, Plot }
+import ./entries { Entry, Summary, is_lifted, summarize }
 import ./report { Report }
 import ./scoring { Chalk, Score }
-
-// `shallowest` is in micrometers.
-pub data Summary { score: Score, branches_found: Size, branches_showing: Size, shallowest: Size? }
-pub Summary is Json
-
-// `summary` is none until the floor's tiles are lifted. A lifted floor keeps its entry when its row
-// `is_removed`, or it could be lifted again by a player who has seen its roots.
-pub data Entry {
-  plot: Plot,
-  chalked: List<Int>,
-  summary: Summary? = none,
-  is_removed: Bool = false,
-}
-
-pub Entry is Json
-
-// A floor whose chalk has all been washed off isn't worth a row.
-fn Entry.has_row(self) -> Bool {
-  if @summary is none { not @chalked.is_empty() } else { not @is_removed }
-}
-
-fn Entry.lifted(yard: Courtyard, chalk: Chalk) -> Entry {
-  spec judged = Report(yard, chalk)
-  claim result.plot == yard.plot and result.has_row()
-  claim every tile: Int { result.chalked.has(tile) == chalk.has(tile) }
-  claim result.summary is some(summary)
-    and summary.score == judged.tally.score()
-    and summary.branches_found == judged.branches_found()
-    and summary.branches_showing == judged.branches_showing()
-    and summary.shallowest == judged.shallowest()?.bulge
-
-  Entry { plot: yard.plot, chalked: chalk.keys(), summary: summarize(Report(yard, chalk)) }
-}
-
-fn summarize(judged: Report) -> Summary {
-  Summary {
-    score: judged.tally.score(),
-    branches_found: judged.branches_found(),
-    branches_showing: judged.branches_showing(),
-    shallowest: judged.shallowest()?.bulge,
-  }
-}
 
 pub type Notebook { pub latest: Plot = Plot {}, pub readonly entries: List<Entry> = [] }
   // A floor has one entry at most. Saved text is tested for this as it's read.
@@ -57,7 +16,7 @@ pub type Notebook { pub latest: Plot = Plot {}, pub readonly entries: List<Entry
   // No method changes a lifted floor's chalk or score, even one that's added later.
   claim every method {
     every earlier in old @entries {
-      earlier.summary is none or any later in @entries {
+      not earlier.is_lifted() or any later in @entries {
         later.plot == earlier.plot
           and later.chalked == earlier.chalked
           and later.summary?.score == earlier.summary?.score
@@ -68,7 +27,7 @@ pub type Notebook { pub latest: Plot = Plot {}, pub readonly entries: List<Entry
   // And only one changes its other figures.
   claim every method except [revise] {
     every earlier in old @entries {
-      earlier.summary is none
+      not earlier.is_lifted()
         or any later in @entries { later == Entry { ..earlier, is_removed: later.is_removed } }
     }
   }
@@ -76,7 +35,7 @@ pub type Notebook { pub latest: Plot = Plot {}, pub readonly entries: List<Entry
   // Only one takes its row away, and none brings that back.
   claim every method except [remove] {
     every earlier in old @entries {
-      earlier.summary is none or any later in @entries {
+      not earlier.is_lifted() or any later in @entries {
         later.plot == earlier.plot and later.is_removed == earlier.is_removed
       }
     }
@@ -94,9 +53,9 @@ pub fn Notebook.entry(self, plot: Plot) -> Entry? {
 }
 
 pub fn Notebook.is_lifted(self, plot: Plot) -> Bool {
-  claim result == (@entry(plot) is some(found) and found.summary is not none)
+  claim result == is_lifted(@entry(plot))
 
-  @entries.any(it => it.plot == plot and it.summary is not none)
+  @entries.any(it => it.plot == plot and it.is_lifted())
 }
 
 // The entries that the player is shown, oldest first.
@@ -104,7 +63,7 @@ pub fn Notebook.rows(self) -> List<Entry> {
   claim every listed in result { @entries.has(listed) }
   claim every listed in @entries {
     result.has(listed)
-      == (if listed.summary is none { listed.chalked.size > 0 } else { not listed.is_removed })
+      == (if listed.is_lifted() { not listed.is_removed } else { listed.chalked.size > 0 })
   }
 
   @entries.filter(it => it.has_row())
@@ -134,7 +93,7 @@ pub fn Notebook.outcome_of(self, yard: Courtyard) -> Report? {
 // A floor's first result stands, since after that the player has seen its roots.
 fn Notebook.write(edit self, entry: Entry) {
   claim every earlier in old @entries {
-    if earlier.plot != entry.plot or earlier.summary is not none { @entries.has(earlier) }
+    if earlier.plot != entry.plot or earlier.is_lifted() { @entries.has(earlier) }
   }
 
   claim old @is_lifted(entry.plot) or @entries.has(entry)
@@ -200,7 +159,7 @@ pub fn Notebook.remove(edit self, plot: Plot) -> List<Int> {
   index = @entries.find_where(it => it.plot == plot) else return []
   spec earlier = @entries
   proof the_other_rows(earlier, index)
-  if @entries[index].summary is none { return @entries.remove(index).chalked }
+  if not @entries[index].is_lifted() { return @entries.remove(index).chalked }
   @entries[index].is_removed = true
   prove @entries == earlier[..index] + [@entries[index]] + earlier[index + 1..]
   []
@@ -247,7 +206,7 @@ pub fn Notebook.revise(edit self, yard: Courtyard) {
   claim @outcome_of(yard) == old @outcome_of(yard)
   claim @latest == old @latest and @entries.size == old @entries.size
   claim every i, earlier in old @entries {
-    @entries[i] == earlier or (earlier.plot == yard.plot and earlier.summary is not none)
+    @entries[i] == earlier or (earlier.plot == yard.plot and earlier.is_lifted())
   }
 
   summary = @summary_today(yard) else return
@@ -300,7 +259,7 @@ fn with_entry(take book: Notebook, plot: Plot, entry: Entry?) -> Notebook {
     other == plot or result.entry(other) == (old book).entry(other)
   }
 
-  lifted_at = book.entries.find_where(it => it.plot == plot and it.summary is not none)
+  lifted_at = book.entries.find_where(it => it.plot == plot and it.is_lifted())
   if entry is some(kept) and lifted_at is some(index) {
     book.entries[index] = kept
   } else {
@@ -315,7 +274,7 @@ fn with_entry(take book: Notebook, plot: Plot, entry: Entry?) -> Notebook {
 // otherwise the unsaved work counts as having come first.
 fn settled(before: Entry?, unsaved: Entry?, saved: Entry?) -> Entry? {
   // If it's still unfinished, each tile that either side chalked or wiped is as that side left it.
-  claim if saved is not none and saved?.summary is none and unsaved?.summary is none {
+  claim if saved is not none and not is_lifted(saved) and not is_lifted(unsaved) {
     every tile: Int {
       has_chalk(result, tile) == has_chalk(
         if has_chalk(unsaved, tile) == has_chalk(before, tile) { saved } else { unsaved },
@@ -325,13 +284,13 @@ fn settled(before: Entry?, unsaved: Entry?, saved: Entry?) -> Entry? {
   }
 
   if unsaved == before { return saved }
-  if saved is some(standing) and standing.summary is not none {
-    was_removed = before?.summary is not none and unsaved?.is_removed == true
+  if saved is some(standing) and standing.is_lifted() {
+    was_removed = is_lifted(before) and unsaved?.is_removed == true
     return Entry { ..standing, is_removed: standing.is_removed or was_removed }
   }
 
   if saved == before { return unsaved }
-  if unsaved is some(lifted) and lifted.summary is not none {
+  if unsaved is some(lifted) and lifted.is_lifted() {
     return Entry { ..lifted, is_removed: lifted.is_removed or saved is none }
   }
 
@@ -355,23 +314,23 @@ pub proof fn a_merge_undoes_nothing(
   // A floor that only one side changed is as that side left it. If it was already lifted, all that
   // a player can have done is to remove its row.
   claim if mine == was { now == theirs }
-  claim if theirs == was and was?.summary is none { now == mine }
-  claim if was?.summary is not none and mine != was and mine?.is_removed == true {
-    theirs?.summary is none or now?.is_removed == true
+  claim if theirs == was and not is_lifted(was) { now == mine }
+  claim if is_lifted(was) and mine != was and mine?.is_removed == true {
+    not is_lifted(theirs) or now?.is_removed == true
   }
 
   // A saved result stands, and an unsaved one gives way to nothing else.
-  claim if theirs is some(it) and it.summary is not none {
+  claim if theirs is some(it) and it.is_lifted() {
     now?.chalked == it.chalked and now?.summary == it.summary
   }
 
-  claim if mine is some(it) and it != was and it.summary is not none and theirs?.summary is none {
+  claim if mine is some(it) and it != was and it.is_lifted() and not is_lifted(theirs) {
     now?.chalked == it.chalked and now?.summary == it.summary
   }
 
   // A row that another tab removed stays gone.
   claim if was is not none and theirs is none { not (now is some(it) and it.has_row()) }
-  claim if theirs is some(it) and it.summary is not none and it.is_removed { now == theirs }
+  claim if theirs is some(it) and it.is_lifted() and it.is_removed { now == theirs }
 }
 
 spec fn has_chalk(entry: Entry?, tile: Int) -> Bool { entry is some(it) and it.chalked.has(tile) }

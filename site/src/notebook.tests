@@ -1,4 +1,5 @@
 import json
+import ./scoring { Score }
 
 fn lifted(number: courtyard.FloorNumber, score: Score) -> Entry {
   summary = Summary { score, branches_found: 1, branches_showing: 5, shallowest: 900 }

@@ -80,10 +80,7 @@ fn stored_floors(tab: BrowserTab) -> Floors {
   book = json.decode<Notebook>(tab.stored(:local, "notebook") else return Map())
   Map.of(book.entries, entry => {
     has_row = book.rows().has(entry)
-    (
-      entry.plot,
-      Floor { chalk: Set.of(entry.chalked), is_lifted: entry.summary is not none, has_row },
-    )
+    (entry.plot, Floor { chalk: Set.of(entry.chalked), is_lifted: entry.is_lifted(), has_row })
   })
 }
 
