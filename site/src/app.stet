@@ -8,6 +8,7 @@ import ./journal
 import ./keys
 import ./lamp
 import ./masthead { Masthead }
+import ./merging
 import ./moves
 import ./notebook { Notebook }
 import ./report { Report }
@@ -31,8 +32,12 @@ claim never uses Storage.set except [
   saving.save_on_leaving,
 ]
 
-// Only the notebook's own dialog removes a row.
-claim never uses Notebook.remove except [journal.Journal]
+// Only chalking, lifting and a merge of unsaved work put an entry in the notebook.
+claim never uses Notebook.write except [Notebook.touch, Notebook.lift, merging.merged]
+
+// A row is removed by the notebook's dialog, or by a merge that carries over a tab's removal. An
+// unfinished floor also has no row once its last chalk has gone.
+claim never uses Notebook.remove except [journal.Journal, merging.merged]
 
 // Only a tool that's dragged or worked by its keys draws or moves the lamp. A pinch can put the
 // lamp back, and a new floor gives it a new place.

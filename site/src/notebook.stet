@@ -32,7 +32,8 @@ pub type Notebook { pub latest: Plot = Plot {}, pub readonly entries: List<Entry
     }
   }
 
-  // Only one takes its row away, and none brings that back.
+  // Only `remove` takes its row away, whether for the player or for a merge, and none brings that
+  // back.
   claim every method except [remove] {
     every earlier in old @entries {
       not earlier.is_lifted() or any later in @entries {
@@ -90,8 +91,9 @@ pub fn Notebook.outcome_of(self, yard: Courtyard) -> Report? {
   if @is_lifted(yard.plot) { Report(yard, @chalk_on(yard)) } else { none }
 }
 
-// A floor's first result stands, since after that the player has seen its roots.
-fn Notebook.write(edit self, entry: Entry) {
+// Puts an entry on top, in place of its floor's last one. But a floor's first result stands, since
+// after that the player has seen its roots.
+pub fn Notebook.write(edit self, entry: Entry) {
   claim every earlier in old @entries {
     if earlier.plot != entry.plot or earlier.is_lifted() { @entries.has(earlier) }
   }
@@ -213,129 +215,6 @@ pub fn Notebook.revise(edit self, yard: Courtyard) {
   index = @entries.find_where(it => it.plot == yard.plot) else panic("a lifted floor has an entry")
   @entries[index].summary = summary
 }
-
-// A tab made `unsaved` from `before`, and other tabs have since made `saved` from it. This has the
-// work of both, with the unsaved floors' rows on top.
-pub fn merged(before: Notebook, unsaved: Notebook, saved: Notebook) -> Notebook {
-  claim every plot: Plot {
-    result.entry(plot) == settled(before.entry(plot), unsaved.entry(plot), saved.entry(plot))
-  }
-
-  var book = saved
-  if saved.latest == before.latest { book.latest = unsaved.latest }
-  changed = before.floors_unlike(unsaved) + unsaved.floors_unlike(before)
-  for done, plot in changed {
-    invariant every it: Plot {
-      book.entry(it)
-        == (if changed[..done].has(it) {
-          settled(before.entry(it), unsaved.entry(it), saved.entry(it))
-        } else {
-          saved.entry(it)
-        })
-    }
-
-    entry = settled(before.entry(plot), unsaved.entry(plot), saved.entry(plot))
-    book = with_entry(book, plot, entry)
-  }
-
-  book
-}
-
-// The floors that have an entry here, and another or none in `other`.
-fn Notebook.floors_unlike(self, other: Notebook) -> List<Plot> {
-  claim every plot: Plot {
-    result.has(plot) == (@entry(plot) is not none and @entry(plot) != other.entry(plot))
-  }
-
-  others = Set.of(other.entries)
-  @entries.filter(it => not others.has(it)).map(it => it.plot)
-}
-
-// A lifted floor's row stays where it is, and any other goes on top.
-fn with_entry(take book: Notebook, plot: Plot, entry: Entry?) -> Notebook {
-  require entry is none or entry?.plot == plot
-  claim result.entry(plot) == entry
-  claim every other: Plot {
-    other == plot or result.entry(other) == (old book).entry(other)
-  }
-
-  lifted_at = book.entries.find_where(it => it.plot == plot and it.is_lifted())
-  if entry is some(kept) and lifted_at is some(index) {
-    book.entries[index] = kept
-  } else {
-    book.entries.retain(it => it.plot != plot)
-    if entry is some(kept) { book.entries.push(kept) }
-  }
-
-  book
-}
-
-// One floor's entry after a merge. If both sides changed it, a result that's saved stands, and
-// otherwise the unsaved work counts as having come first.
-fn settled(before: Entry?, unsaved: Entry?, saved: Entry?) -> Entry? {
-  // If it's still unfinished, each tile that either side chalked or wiped is as that side left it.
-  claim if saved is not none and not is_lifted(saved) and not is_lifted(unsaved) {
-    every tile: Int {
-      has_chalk(result, tile) == has_chalk(
-        if has_chalk(unsaved, tile) == has_chalk(before, tile) { saved } else { unsaved },
-        tile,
-      )
-    }
-  }
-
-  if unsaved == before { return saved }
-  if saved is some(standing) and standing.is_lifted() {
-    was_removed = is_lifted(before) and unsaved?.is_removed == true
-    return Entry { ..standing, is_removed: standing.is_removed or was_removed }
-  }
-
-  if saved == before { return unsaved }
-  if unsaved is some(lifted) and lifted.is_lifted() {
-    return Entry { ..lifted, is_removed: lifted.is_removed or saved is none }
-  }
-
-  theirs = try saved
-  touches = chalking.between(chalk_in(before), chalk_in(saved))
-  Entry { ..theirs, chalked: chalking.applied(touches, chalk_in(unsaved)).keys() }
-}
-
-// What a merge must never cost either tab, on any one floor.
-pub proof fn a_merge_undoes_nothing(
-  before: Notebook,
-  unsaved: Notebook,
-  saved: Notebook,
-  plot: Plot,
-) {
-  spec was = before.entry(plot)
-  spec mine = unsaved.entry(plot)
-  spec theirs = saved.entry(plot)
-  spec now = merged(before, unsaved, saved).entry(plot)
-
-  // A floor that only one side changed is as that side left it. If it was already lifted, all that
-  // a player can have done is to remove its row.
-  claim if mine == was { now == theirs }
-  claim if theirs == was and not is_lifted(was) { now == mine }
-  claim if is_lifted(was) and mine != was and mine?.is_removed == true {
-    not is_lifted(theirs) or now?.is_removed == true
-  }
-
-  // A saved result stands, and an unsaved one gives way to nothing else.
-  claim if theirs is some(it) and it.is_lifted() {
-    now?.chalked == it.chalked and now?.summary == it.summary
-  }
-
-  claim if mine is some(it) and it != was and it.is_lifted() and not is_lifted(theirs) {
-    now?.chalked == it.chalked and now?.summary == it.summary
-  }
-
-  // A row that another tab removed stays gone.
-  claim if was is not none and theirs is none { not (now is some(it) and it.has_row()) }
-  claim if theirs is some(it) and it.is_lifted() and it.is_removed { now == theirs }
-}
-
-spec fn has_chalk(entry: Entry?, tile: Int) -> Bool { entry is some(it) and it.chalked.has(tile) }
-
-fn chalk_in(entry: Entry?) -> Chalk { Set.of(entry?.chalked else []) }
 
 // Once a floor shows a result, it shows the same one whatever is written next.
 pub fn the_first_result_stands(take book: Notebook, yard: Courtyard, later: Entry) -> Bool {

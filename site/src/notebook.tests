@@ -1,10 +1,5 @@
 import json
-import ./scoring { Score }
-
-fn lifted(number: courtyard.FloorNumber, score: Score) -> Entry {
-  summary = Summary { score, branches_found: 1, branches_showing: 5, shallowest: 900 }
-  Entry { plot: Plot { number }, chalked: [1], summary }
-}
+import ./stored { lifted }
 
 test "new chalk replaces old, but nothing replaces a result" {
   var book = Notebook()
@@ -74,18 +69,4 @@ fn saved(entries: [Entry]) -> Text {
 test "saved text that has two entries for one floor isn't taken for a notebook" {
   expect json.try_decode<Notebook>(saved([lifted(1, 40), lifted(2, 99)])) is not none
   expect json.try_decode<Notebook>(saved([lifted(1, 40), lifted(1, 99)])) is none
-}
-
-test "a merge puts the unsaved floors on top in their order, and leaves the other rows in theirs" {
-  var before = Notebook()
-  for number in 1..=3 { before.write(lifted(number, 40)) }
-
-  var unsaved = copy before, saved = copy before
-  for number in [6, 5] { unsaved.write(lifted(number, 50)) }
-
-  _ = unsaved.remove(Plot {})
-  expect merged(before, unsaved, before) == unsaved
-  saved.write(lifted(4, 60))
-  book = merged(before, unsaved, saved)
-  expect book.rows().map(it => Int(it.plot.number)) == [2, 3, 4, 6, 5] and book.latest.number == 4
 }

@@ -5,6 +5,7 @@ import storage
 import widgets/toasts
 import ./chalking { Touches }
 import ./courtyard { Courtyard, FloorNumber, Plot }
+import ./merging
 import ./notebook { Notebook }
 import ./roots { Tree }
 
@@ -28,7 +29,7 @@ fn catch_up() {
   text = Storage.get(:local, storage_key)
   if text == kept.text { return }
   saved = notebook_in(text)
-  if saved is some(newest) { kept.book = notebook.merged(kept.saved, kept.book, newest) }
+  if saved is some(newest) { kept.book = merging.merged(kept.saved, kept.book, newest) }
   kept.saved = saved else Notebook()
   kept.text = text
 }
