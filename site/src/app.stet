@@ -13,6 +13,7 @@ import ./moves
 import ./notebook { Notebook }
 import ./report { Report }
 import ./results { Results }
+import ./revising
 import ./saving
 import ./stage { Stage }
 import ./toolbox { Toolbox }
@@ -34,6 +35,9 @@ claim never uses Storage.set except [
 
 // Only chalking, lifting and a merge of unsaved work put an entry in the notebook.
 claim never uses Notebook.write except [Notebook.touch, Notebook.lift, merging.merged]
+
+// A lifted floor's figures change only to those of the result that the page shows for it.
+claim never uses Notebook.amend except [revising.revise]
 
 // A row is removed by the notebook's dialog, or by a merge that carries over a tab's removal. An
 // unfinished floor also has no row once its last chalk has gone.

@@ -58,3 +58,17 @@ pub fn summarize(judged: Report) -> Summary {
     shallowest: judged.shallowest()?.bulge,
   }
 }
+
+// Leaving out one floor's row leaves the rows of the entries on either side of its own.
+pub proof fn the_other_rows(entries: [Entry], index: Int) {
+  require 0 <= index < entries.size
+  require every i, other in entries { i == index or other.plot != entries[index].plot }
+
+  spec before = entries[..index].filter(it => it.has_row())
+  spec after = entries[index + 1..].filter(it => it.has_row())
+  claim entries.filter(it => it.has_row()).filter(it => it.plot != entries[index].plot)
+    == before + after
+
+  filter_all(before, it => it.plot != entries[index].plot)
+  filter_all(after, it => it.plot != entries[index].plot)
+}

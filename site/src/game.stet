@@ -3,6 +3,7 @@ import extra/undo { History }
 import ./chalking { Touches }
 import ./courtyard { Courtyard, Plot }
 import ./plane { Point }
+import ./revising
 import ./saving
 import ./zooming
 
@@ -44,7 +45,7 @@ task name_the_floor {
 // Only the floor that's shown is judged again, since making every floor of a long notebook is slow.
 // This covers a page that has just opened, and another tab's save. `start` sees to its own floor.
 task revise_the_notebook {
-  run while saving.book.is_out_of_date(@yard)
+  run while revising.is_out_of_date(saving.book, @yard)
 
   saving.revise(@yard)
 }

@@ -2,7 +2,7 @@
 import json { Json }
 import ./chalking { Touches }
 import ./courtyard { Courtyard, Plot }
-import ./entries { Entry, Summary, is_lifted, summarize }
+import ./entries { Entry, Summary, is_lifted }
 import ./report { Report }
 import ./scoring { Chalk, Score }
 
@@ -24,8 +24,8 @@ pub type Notebook { pub latest: Plot = Plot {}, pub readonly entries: List<Entry
     }
   }
 
-  // And only one changes its other figures.
-  claim every method except [revise] {
+  // Only `amend` changes its other figures.
+  claim every method except [amend] {
     every earlier in old @entries {
       not earlier.is_lifted()
         or any later in @entries { later == Entry { ..earlier, is_removed: later.is_removed } }
@@ -143,6 +143,14 @@ pub fn Notebook.lift(edit self, yard: Courtyard) {
   proof report.equal_chalk_gives_equal_reports(yard, @chalk_on(yard), chalk)
 }
 
+// Gives a lifted floor other figures for its branches and its bulge.
+pub fn Notebook.amend(edit self, plot: Plot, summary: Summary) {
+  proved require @entry(plot)?.summary?.score == summary.score
+
+  index = @entries.find_where(it => it.plot == plot) else panic("a lifted floor has an entry")
+  @entries[index].summary = summary
+}
+
 // Takes out a floor's row, and gives the tiles whose chalk went with it.
 pub fn Notebook.remove(edit self, plot: Plot) -> List<Int> {
   spec before = old @entry(plot)
@@ -160,93 +168,11 @@ pub fn Notebook.remove(edit self, plot: Plot) -> List<Int> {
 
   index = @entries.find_where(it => it.plot == plot) else return []
   spec earlier = @entries
-  proof the_other_rows(earlier, index)
+  proof entries.the_other_rows(earlier, index)
   if not @entries[index].is_lifted() { return @entries.remove(index).chalked }
   @entries[index].is_removed = true
   prove @entries == earlier[..index] + [@entries[index]] + earlier[index + 1..]
   []
-}
-
-// Leaving out one floor's row leaves the rows of the entries on either side of its own.
-proof fn the_other_rows(entries: [Entry], index: Int) {
-  require 0 <= index < entries.size
-  require every i, other in entries { i == index or other.plot != entries[index].plot }
-
-  spec before = entries[..index].filter(it => it.has_row())
-  spec after = entries[index + 1..].filter(it => it.has_row())
-  claim entries.filter(it => it.has_row()).filter(it => it.plot != entries[index].plot)
-    == before + after
-
-  filter_all(before, it => it.plot != entries[index].plot)
-  filter_all(after, it => it.plot != entries[index].plot)
-}
-
-// A floor that was lifted under earlier rules can have other branches and another bulge today.
-fn Notebook.summary_today(self, yard: Courtyard) -> Summary? {
-  saved = try @entry(yard.plot)?.summary
-  Summary { ..summarize(try @outcome_of(yard)), score: saved.score }
-}
-
-pub fn Notebook.is_out_of_date(self, yard: Courtyard) -> Bool {
-  claim result
-    == (@outcome_of(yard) is some(shown)
-      and @entry(yard.plot)?.summary is some(row)
-      and not agrees_with(row, shown))
-
-  @entry(yard.plot)?.summary != @summary_today(yard)
-}
-
-spec fn agrees_with(row: Summary, shown: Report) -> Bool {
-  row.branches_found == shown.branches_found()
-    and row.branches_showing == shown.branches_showing()
-    and row.shallowest == shown.shallowest()?.bulge
-}
-
-// Brings a lifted floor's figures into line with the result that the page shows for it.
-pub fn Notebook.revise(edit self, yard: Courtyard) {
-  claim not @is_out_of_date(yard)
-  claim @outcome_of(yard) == old @outcome_of(yard)
-  claim @latest == old @latest and @entries.size == old @entries.size
-  claim every i, earlier in old @entries {
-    @entries[i] == earlier or (earlier.plot == yard.plot and earlier.is_lifted())
-  }
-
-  summary = @summary_today(yard) else return
-  index = @entries.find_where(it => it.plot == yard.plot) else panic("a lifted floor has an entry")
-  @entries[index].summary = summary
-}
-
-// Once a floor shows a result, it shows the same one whatever is written next.
-pub fn the_first_result_stands(take book: Notebook, yard: Courtyard, later: Entry) -> Bool {
-  claim result
-
-  shown = book.outcome_of(yard) else return true
-  book.write(later)
-  book.outcome_of(yard) == shown
-}
-
-// A floor that has no row gets none from chalking, lifting, opening or removing another.
-pub fn a_removed_row_stays_gone(
-  book: Notebook,
-  gone: Plot,
-  yard: Courtyard,
-  touches: Touches,
-) -> Bool {
-  claim result
-
-  if yard.plot == gone or book.lists(gone) { return true }
-  var touched = book, lifted = book, revised = book, tidied = book
-  _ = touched.touch(yard, touches)
-  lifted.lift(yard)
-  revised.revise(yard)
-  _ = tidied.remove(yard.plot)
-  not (touched.lists(gone) or lifted.lists(gone) or revised.lists(gone) or tidied.lists(gone))
-}
-
-fn Notebook.lists(self, plot: Plot) -> Bool {
-  claim result == (@entry(plot) is some(found) and found.has_row())
-
-  @rows().any(it => it.plot == plot)
 }
 
 // The next floor under the same tree whose tiles are still down.

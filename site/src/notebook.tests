@@ -1,4 +1,5 @@
 import json
+import ./revising
 import ./stored { lifted }
 
 test "new chalk replaces old, but nothing replaces a result" {
@@ -19,16 +20,6 @@ test "the next floor passes over those of the same tree that have been lifted" {
   expect book.next_after(Plot { tree: :olive }).number == 2
 }
 
-test "a revision keeps the chalk and the score as they were saved, and the entries in order" {
-  odd = Entry { ..lifted(1, 40), chalked: [1310, -1, 1310] }
-  var book = Notebook()
-  for entry in [odd, lifted(2, 99)] { book.write(entry) }
-
-  book.revise(Courtyard(Plot {}))
-  summary = Summary { score: 40, branches_found: 0, branches_showing: 5, shallowest: none }
-  expect book.entries == [Entry { ..odd, summary }, lifted(2, 99)]
-}
-
 test "an unfinished floor's chalk goes with its row, and the other rows keep their order" {
   var book = Notebook()
   unfinished = Entry { plot: Plot { number: 2 }, chalked: [4, 5] }
@@ -47,7 +38,7 @@ test "a lifted floor's result outlasts its row, which nothing brings back" {
   expect book.remove(yard.plot) == []
   _ = book.touch(yard, Map.of([7], tile => (tile, true)))
   book.lift(yard)
-  book.revise(yard)
+  revising.revise(edit book, yard)
   expect book.rows() == [] and shown is not none and book.outcome_of(yard) == shown
   expect book.next_after(Plot {}).number == 3
 }

@@ -7,6 +7,7 @@ import ./chalking { Touches }
 import ./courtyard { Courtyard, FloorNumber, Plot }
 import ./merging
 import ./notebook { Notebook }
+import ./revising
 import ./roots { Tree }
 
 const storage_key = "notebook"
@@ -93,7 +94,7 @@ pub fn put_in_address(plot: Plot) { router.replace("?tree={plot.tree.name}&floor
 pub fn note_visit(yard: Courtyard) {
   change(it => {
     it.latest = yard.plot
-    it.revise(yard)
+    revising.revise(edit it, yard)
   })
 }
 
@@ -110,5 +111,5 @@ pub action revise(yard: Courtyard) {
   overlap if running
 
   for _ in 0..2 { _ = await Window.next_frame() }
-  change(it => it.revise(yard))
+  change(it => revising.revise(edit it, yard))
 }
