@@ -45,8 +45,8 @@ claim never uses Notebook.remove except [journal.Journal, merging.merged]
 
 // Only a tool that's dragged or worked by its keys draws or moves the lamp. A pinch can put the
 // lamp back, and a new floor gives it a new place.
-claim never uses game.stroke except [hand.drag_tool, hand.press_key]
-claim never uses lamp.move_to except [hand.drag_tool, hand.press_key]
+claim never uses game.stroke except [hand.drag_tool, keys.work_tool]
+claim never uses lamp.move_to except [hand.drag_tool, keys.work_tool]
 claim never uses lamp.put_back except [hand.start_pinch]
 claim never uses lamp.reset except [moves.go_to]
 

@@ -1,14 +1,11 @@
-// Turns what the pointer and the keys do on the floor into moves of the lamp, strokes of chalk and
-// changes of the view.
-import browser
+// Turns what the pointer does on the floor into moves of the lamp, strokes of chalk and changes
+// of the view.
 import extra/gestures
-import ./courtyard { stroke_radius }
 import ./game
 import ./lamp
 import ./pinch
-import ./plane { Point, distance, floor_middle, floor_width, nearest_on_floor, point }
-import ./presses { Button }
-import ./roots
+import ./plane { Point, distance, point }
+import ./presses { Button, place_in_frame }
 import ./zooming
 
 pub table Tool | label: Str {
@@ -42,6 +39,8 @@ var aim: Aim? = none
 var drag: Drag? = none
 var landing: Landing? = none
 
+pub live is_dragging = @drag is not none
+
 // Where the hand is over the floor, whether or not it's pressing.
 pub live tip = @aim.map(aim => match aim {
   :by_pointer(at) => zooming.seen.on_floor(at)
@@ -60,19 +59,15 @@ pub fn choose(chosen: Tool) {
   @picked = chosen
 }
 
-pub fn place_in_frame(event: PointerEvent) -> Point {
-  point(event.x, event.y) * (floor_width / event.width)
-}
-
 // The lamp's body lies below and to the right of its flame.
 fn is_on_lamp(in_frame: Point) -> Bool {
   distance(in_frame, zooming.seen.in_frame(lamp.at) + point(0.8, 1.0)) < 2.3
 }
 
 // At 1× there's nowhere to slide, so the right button is left to the browser's menu.
-fn grip_at(in_frame: Point, button: Int) -> Grip? {
-  if button == Button.right.number and zooming.seen.is_zoomed() { return Grip.sliding }
-  if button != Button.left.number { return none }
+fn grip_at(in_frame: Point, button: Button?) -> Grip? {
+  if button == Button.right and zooming.seen.is_zoomed() { return Grip.sliding }
+  if button != Button.left { return none }
   if game.shows_roots { return Grip.sliding }
   if is_on_lamp(in_frame) { return :on_lamp(lamp.at - zooming.seen.on_floor(in_frame)) }
   if @tool == :lamp { :on_lamp(point(0, 0)) } else { :stroking }
@@ -86,7 +81,7 @@ pub fn press(event: PointerEvent) {
   if pinch.is_on { return pinch.press(event) }
   if @drag is some(drag) and drag.pointer != event.id { return }
   in_frame = place_in_frame(event)
-  grip = grip_at(in_frame, event.button) else return
+  grip = grip_at(in_frame, presses.button_of(event)) else return
   let_go()
   if event.touch {
     @landing = Landing {
@@ -126,7 +121,7 @@ pub fn move(event: PointerEvent) {
   // A tool goes only as far as the left button does. The right one then takes over if it's down.
   if last.grip != :sliding and not presses.is_held(event, :left) {
     let_go()
-    if presses.is_held(event, :right) and grip_at(in_frame, Button.right.number) is some(grip) {
+    if presses.is_held(event, :right) and grip_at(in_frame, Button.right) is some(grip) {
       @drag = Drag { ..last, grip, in_frame, on_floor: at }
     }
 
@@ -163,54 +158,9 @@ pub fn release(event: PointerEvent) {
   if @drag?.pointer == event.id { let_go() }
 }
 
+pub fn aim_by_keys(on_floor: Point) { @aim = :by_keys(on_floor) }
+
 pub fn leave() { @aim = none }
-
-table step_of(key: Str) -> Point? {
-  "ArrowLeft"  => point(-0.5, 0)
-  "ArrowRight" => point(0.5, 0)
-  "ArrowUp"    => point(0, -0.5)
-  "ArrowDown"  => point(0, 0.5)
-  " "          => point(0, 0)
-  else         => none
-}
-
-// The chalk starts at the tree. It touches the floor with Space, or while Shift is held.
-pub fn press_key(event: KeyEvent) {
-  if game.shows_roots or pinch.is_on or event.ctrl or event.alt or event.meta { return }
-  step = (step_of(event.key) else return) * (1.0 / zooming.seen.zoom)
-  event.prevent_default()
-  if @tool == :lamp {
-    lamp.move_to(lamp.at + step)
-    zooming.reveal_place(lamp.at, stroke_radius)
-    return
-  }
-
-  from = @tip else roots.entry(game.yard.branches)
-  to = nearest_on_floor(from + step)
-  @aim = :by_keys(to)
-  zooming.reveal_place(to, stroke_radius)
-  if event.shift or event.key == " " { game.stroke(from, to, @tool == :sponge) }
-}
-
-// The roots have no tool to move, so there the arrows slide the view, wherever the focus is.
-// They're left to a control that has a use for them.
-pub fn slide_by_key(event: KeyEvent) {
-  claim never uses Storage
-
-  if not game.shows_roots or not zooming.seen.is_zoomed() or event.ctrl or event.alt or event.meta {
-    return
-  }
-
-  step = step_of(event.key) else return
-  if event.key == " " or browser.event_of(event.handle)?.default_prevented == true { return }
-  event.prevent_default()
-  zooming.slide(zooming.seen.on_floor(floor_middle + step * 8.0), floor_middle)
-}
-
-// This is also for when the floor loses the focus, since it then won't hear the key come up.
-pub fn release_key() {
-  if @drag is none { game.end_stroke() }
-}
 
 pub fn let_go() {
   @drag = none

@@ -1,8 +1,14 @@
-// The page's shortcuts, and the help that lists them.
+// The page's shortcuts, the keys that work the tool in hand, and the help that lists them.
+import browser
 import widgets/dialog
 import widgets/shortcuts { Command }
+import ./courtyard { stroke_radius }
 import ./game
 import ./hand { Tool }
+import ./lamp
+import ./pinch
+import ./plane { Point, floor_middle, nearest_on_floor, point }
+import ./roots
 import ./zooming
 
 type Order = pick(Tool) | undo | redo | zoom_in | zoom_out | help
@@ -29,7 +35,7 @@ live in_force =
   commands.filter(command => not game.is_lifted or command.id is :zoom_in | :zoom_out | :help)
 
 pub fn press(event: KeyEvent) {
-  hand.slide_by_key(event)
+  slide_roots(event)
   order = @listener.press(event, @in_force + [shifted_plus]) else return
   match order {
     :pick(tool) => hand.choose(tool)
@@ -42,6 +48,55 @@ pub fn press(event: KeyEvent) {
 
   // The arrow keys are likely to come next.
   if order is :pick(_) | :zoom_in | :zoom_out { Window.focus("floor") }
+}
+
+table step_of(key: Str) -> Point? {
+  "ArrowLeft"  => point(-0.5, 0)
+  "ArrowRight" => point(0.5, 0)
+  "ArrowUp"    => point(0, -0.5)
+  "ArrowDown"  => point(0, 0.5)
+  " "          => point(0, 0)
+  else         => none
+}
+
+// These make a key the browser's own, or a shortcut.
+fn has_modifier(event: KeyEvent) -> Bool { event.ctrl or event.alt or event.meta }
+
+// The chalk and the sponge touch the floor with Space, or while Shift is held. They go on from
+// where the hand is, even on a new floor. They start at the tree if it's nowhere, as on a fresh
+// page, or after a pinch or once the pointer has left the floor.
+pub fn work_tool(event: KeyEvent) {
+  if game.shows_roots or pinch.is_on or has_modifier(event) { return }
+  step = (step_of(event.key) else return) * (1.0 / zooming.seen.zoom)
+  event.prevent_default()
+  if hand.tool == :lamp {
+    lamp.move_to(lamp.at + step)
+    zooming.reveal_place(lamp.at, stroke_radius)
+    return
+  }
+
+  from = hand.tip else roots.entry(game.yard.branches)
+  to = nearest_on_floor(from + step)
+  hand.aim_by_keys(to)
+  zooming.reveal_place(to, stroke_radius)
+  if event.shift or event.key == " " { game.stroke(from, to, hand.tool == :sponge) }
+}
+
+// This is also for when the floor loses the focus, since it then won't hear the key come up.
+pub fn release() {
+  if not hand.is_dragging { game.end_stroke() }
+}
+
+// The roots have no tool to move, so there the arrows slide the view, wherever the focus is.
+// They're left to a control that has a use for them.
+fn slide_roots(event: KeyEvent) {
+  claim never uses Storage
+
+  if not game.shows_roots or not zooming.seen.is_zoomed() or has_modifier(event) { return }
+  step = step_of(event.key) else return
+  if event.key == " " or browser.event_of(event.handle)?.default_prevented == true { return }
+  event.prevent_default()
+  zooming.slide(zooming.seen.on_floor(floor_middle + step * 8.0), floor_middle)
 }
 
 pub fn show_help() { @shows_help = true }

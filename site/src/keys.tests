@@ -1,8 +1,6 @@
 import test_tabs { css, role }
 import ./courtyard { Courtyard, Plot }
-import ./plane { point }
 import ./player { chalk_count, lamp_place, open_floor, point_to, shows_mark, trace_and_lift }
-import ./roots
 
 with test_tabs
 
@@ -82,4 +80,18 @@ test "the help says what the notebook's Remove does" {
   tab = open_floor()
   tab.press("?")
   expect tab.has_text(role(:dialog, "How to play"), "Remove takes out a floor's row")
+}
+
+test "on a new floor, the keys' chalk stays where it was, and doesn't go back to the tree" {
+  set_time_limit(120s)
+  tab = open_floor()
+  tab.press("c")
+  for _ in 0..30 { tab.press("right") }
+
+  tab.press_in("Skip this floor", "enter")
+  for key in ["c", "space"] { tab.press(key) }
+
+  yard = Courtyard(Plot { number: 2 })
+  expect shows_mark(tab, yard, point(15, 20.55))
+  expect not shows_mark(tab, yard, roots.entry(yard.branches))
 }

@@ -2,10 +2,9 @@
 import icons { Icon }
 import ./buttons { IconButton }
 import ./game
-import ./hand
 import ./lamp
 import ./plane { floor_middle, floor_width }
-import ./presses
+import ./presses { Button }
 import ./roots
 import ./viewport { closest_zoom }
 import ./zooming
@@ -39,10 +38,18 @@ view Plan() {
   live seen = zooming.seen
   live tree = roots.entry(game.yard.branches)
 
+  fn press(event: PointerEvent) {
+    if presses.button_of(event) == Button.left and not presses.is_left_over(event) {
+      @pointer = event.id
+    }
+
+    center_on(event)
+  }
+
   fn center_on(event: PointerEvent) {
     if @pointer != event.id { return }
     if presses.is_held(event, :left) {
-      zooming.slide(hand.place_in_frame(event), floor_middle)
+      zooming.slide(presses.place_in_frame(event), floor_middle)
     } else {
       @pointer = none
     }
@@ -53,10 +60,7 @@ view Plan() {
       viewBox="0 0 {floor_width} {floor_width}"
       role="img"
       aria-label="A plan of the floor, with the view, the lamp and the tree"
-      on.pointerdown={
-        if event.button == 0 and not presses.is_left_over(event) { @pointer = event.id }
-        center_on(event)
-      }
+      on.pointerdown={press(event)}
       on.pointermove={center_on(event)}
       on.pointerup={if @pointer == event.id { @pointer = none }}
       on.pointercancel={if @pointer == event.id { @pointer = none }}

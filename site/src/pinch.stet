@@ -1,6 +1,7 @@
 // Two fingers that zoom and slide the floor. The pinch is on until both have lifted.
 import extra/gestures
-import ./plane { Point, floor_width, point }
+import ./plane { Point, point }
+import ./presses
 import ./viewport { Viewport }
 import ./zooming
 
@@ -24,9 +25,8 @@ pub fn move(event: PointerEvent) {
 
   motion = @fingers.move(event) else return
   if motion.pointer_count < 2 { return }
-  per_pixel = floor_width / event.width
-  middle = point(motion.x, motion.y) * per_pixel
-  from = middle - point(motion.dx, motion.dy) * per_pixel
+  middle = presses.from_pixels(point(motion.x, motion.y), event)
+  from = middle - presses.from_pixels(point(motion.dx, motion.dy), event)
   last = @hold else Hold { on_floor: zooming.seen.on_floor(from), zoom: zooming.seen.zoom }
   held = Hold { ..last, zoom: last.zoom * motion.scale }
   @hold = held

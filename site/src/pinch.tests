@@ -1,5 +1,6 @@
 import test_tabs { BrowserTab, css }
 import ./courtyard { Courtyard, Plot }
+import ./plane { floor_width }
 import ./player {
   chalk_count, chalked_tiles, click_zoom, drag_along, exact_lamp_place, finger_down, finger_move,
   in_pixels, is_viewing, open_floor, view_edges,

@@ -1,6 +1,7 @@
-// Tells a press that's meant for the floor or the plan from one that only lands there.
+// Reads a pointer's event for the floor or the plan: where it is, which buttons it has, and whether
+// it was meant for them or only landed there.
 import browser
-import ./plane { Point, distance, point }
+import ./plane { Point, distance, floor_width, point }
 
 // Each button's `number` in a press, and its `bit` among those that are held.
 pub table Button | number: Int | bit: Int {
@@ -38,9 +39,21 @@ pub fn is_left_over(event: PointerEvent) -> Bool {
     and distance(point(event.client_x, event.client_y), first.at) < slack
 }
 
+// The button that made a press. It's none for one that the game has no use for.
+pub fn button_of(event: PointerEvent) -> Button? {
+  Button.all.first_where(it => it.number == event.button)
+}
+
 // A browser reports a press only for the first button down, and a release only for the last one up.
 // Any others come as moves. A finger or a pen that's touching counts as the left button.
 pub fn is_held(event: PointerEvent, button: Button) -> Bool {
   mouse = browser.event_of(event.handle)?.as<MouseEvent>() else panic("the event is over")
   (mouse.buttons & button.bit) != 0
+}
+
+pub fn place_in_frame(event: PointerEvent) -> Point { from_pixels(point(event.x, event.y), event) }
+
+// A place or a move in the frame that had this event, from its size in pixels.
+pub fn from_pixels(pixels: Point, event: PointerEvent) -> Point {
+  pixels * (floor_width / event.width)
 }

@@ -4,6 +4,7 @@ import ./courtyard { stroke_radius }
 import ./excavation { Excavation }
 import ./game
 import ./hand
+import ./keys
 import ./lamp { Lamp }
 import ./marks
 import ./picture { Easel }
@@ -29,9 +30,9 @@ pub view Stage() {
       on.pointerleave={hand.leave()}
       on.wheel={hand.turn_wheel(event)}
       on.contextmenu={if zooming.seen.is_zoomed() { event.prevent_default() }}
-      on.keydown={hand.press_key(event)}
-      on.keyup={hand.release_key()}
-      on.blur={hand.release_key()}
+      on.keydown={keys.work_tool(event)}
+      on.keyup={keys.release()}
+      on.blur={keys.release()}
     >
       <Trunk/>
       <canvas
