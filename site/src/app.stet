@@ -2,8 +2,8 @@ import site
 import widgets/dialog
 import widgets/toasts
 import widgets/tooltips
+import ./drags
 import ./game
-import ./hand
 import ./journal
 import ./keys
 import ./lamp
@@ -11,6 +11,7 @@ import ./masthead { Masthead }
 import ./merging
 import ./moves
 import ./notebook { Notebook }
+import ./pinch
 import ./report { Report }
 import ./results { Results }
 import ./revising
@@ -45,9 +46,9 @@ claim never uses Notebook.remove except [journal.Journal, merging.merged]
 
 // Only a tool that's dragged or worked by its keys draws or moves the lamp. A pinch can put the
 // lamp back, and a new floor gives it a new place.
-claim never uses game.stroke except [hand.drag_tool, keys.work_tool]
-claim never uses lamp.move_to except [hand.drag_tool, keys.work_tool]
-claim never uses lamp.put_back except [hand.start_pinch]
+claim never uses game.stroke except [drags.drag_tool, keys.work_tool]
+claim never uses lamp.move_to except [drags.drag_tool, keys.work_tool]
+claim never uses lamp.put_back except [pinch.start]
 claim never uses lamp.reset except [moves.go_to]
 
 view Page() {

@@ -1,5 +1,6 @@
 import test_tabs { BrowserTab, css, wait }
 import ./courtyard { Courtyard, Plot }
+import ./plane { point }
 import ./player { chalk_count, drag_along, in_pixels, lamp_place, open_floor, point_to, shows_mark }
 
 with test_tabs

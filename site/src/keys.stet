@@ -3,12 +3,14 @@ import browser
 import widgets/dialog
 import widgets/shortcuts { Command }
 import ./courtyard { stroke_radius }
+import ./drags
 import ./game
-import ./hand { Tool }
+import ./hand
 import ./lamp
 import ./pinch
 import ./plane { Point, floor_middle, nearest_on_floor, point }
 import ./roots
+import ./tools { Tool }
 import ./zooming
 
 type Order = pick(Tool) | undo | redo | zoom_in | zoom_out | help
@@ -69,7 +71,7 @@ pub fn work_tool(event: KeyEvent) {
   if game.shows_roots or pinch.is_on or has_modifier(event) { return }
   step = (step_of(event.key) else return) * (1.0 / zooming.seen.zoom)
   event.prevent_default()
-  if hand.tool == :lamp {
+  if tools.in_hand == :lamp {
     lamp.move_to(lamp.at + step)
     zooming.reveal_place(lamp.at, stroke_radius)
     return
@@ -79,12 +81,12 @@ pub fn work_tool(event: KeyEvent) {
   to = nearest_on_floor(from + step)
   hand.aim_by_keys(to)
   zooming.reveal_place(to, stroke_radius)
-  if event.shift or event.key == " " { game.stroke(from, to, hand.tool == :sponge) }
+  if event.shift or event.key == " " { game.stroke(from, to, tools.in_hand == :sponge) }
 }
 
 // This is also for when the floor loses the focus, since it then won't hear the key come up.
 pub fn release() {
-  if not hand.is_dragging { game.end_stroke() }
+  if not drags.is_on { game.end_stroke() }
 }
 
 // The roots have no tool to move, so there the arrows slide the view, wherever the focus is.

@@ -121,3 +121,14 @@ test "a pinch ends when another tab lifts the tiles" {
   finger_move(tab, 2, at(tab, 30, 8))
   expect tab.is_visible("Next floor") and view_edges(tab) == [0.0, 42.0, 0.0, 42.0]
 }
+
+test "a finger whose stroke has ended, because the view moved, can't start a pinch" {
+  tab = open_floor()
+  tab.press("c")
+  finger_down(tab, 1, point(300, 100))
+  tab.press("+")
+  finger_move(tab, 1, point(300, 104))
+  finger_down(tab, 2, point(400, 100))
+  finger_move(tab, 2, point(500, 100))
+  expect view_edges(tab) == [10.5, 31.5, 10.5, 31.5] and chalk_count(tab) > 0
+}

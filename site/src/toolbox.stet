@@ -2,10 +2,11 @@
 import icons { Icon }
 import ./buttons { IconButton }
 import ./game
-import ./hand { Tool }
+import ./hand
 import ./kneeling { Kneeling }
 import ./lamp
 import ./moves
+import ./tools { Tool }
 
 table advice(tool: Tool) -> Str {
   :lamp   => "Drag the lamp around. A root shows best when the light falls across it, from a few tiles away."
@@ -22,7 +23,7 @@ pub view Toolbox() {
   </Kneeling>
   <div class="tools" role="group" aria-label="Tools">
     for tool in Tool.all {
-      <button aria-pressed={hand.tool == tool} on.click={hand.choose(tool)}>
+      <button aria-pressed={tools.in_hand == tool} on.click={hand.choose(tool)}>
         match tool {
           :lamp => <Icon name={icons.flame}/>
           :chalk => <Icon name={icons.pencil_line}/>
@@ -32,7 +33,7 @@ pub view Toolbox() {
       </button>
     }
   </div>
-  <p class="advice">{advice(hand.tool)}</p>
+  <p class="advice">{advice(tools.in_hand)}</p>
   <lamp.HeightSlider/>
   <ChalkCount/>
   <Signs/>
