@@ -49,7 +49,7 @@ claim never uses Notebook.remove except [journal.Journal, merging.merged]
 claim never uses game.stroke except [drags.drag_tool, keys.work_tool]
 claim never uses lamp.move_to except [drags.drag_tool, keys.work_tool]
 claim never uses lamp.put_back except [pinch.start]
-claim never uses lamp.reset except [moves.go_to]
+claim never uses lamp.reset except [moves.open]
 
 view Page() {
   <main class="dark" on.keydown={keys.press(event)}>

@@ -1,5 +1,6 @@
 // The courtyard that's being played, and the player's progress in it.
 import extra/undo { History }
+import ./address
 import ./chalking { Touches }
 import ./courtyard { Courtyard, Plot }
 import ./plane { Point }
@@ -13,7 +14,7 @@ pub table Aspect | label: Str {
   tracing        | "Your tracing"
 }
 
-pub var yard = Courtyard(saving.opening_plot())
+pub var yard = Courtyard(address.named_plot() else saving.book.latest)
 
 // The notebook has all the chalk, whichever tab drew it, apart from the stroke that's under way.
 var under_way: Touches = Map()
@@ -39,7 +40,7 @@ pub live can_redo = @history.can_redo()
 task name_the_floor {
   restart on @yard.plot
 
-  saving.put_in_address(@yard.plot)
+  address.show(@yard.plot)
 }
 
 // Only the floor that's shown is judged again, since making every floor of a long notebook is slow.

@@ -8,7 +8,6 @@ import ./game
 import ./moves
 import ./report { in_millimeters }
 import ./saving
-import ./zooming
 
 pub data Row { plot: Plot, floor: Text, score: Int?, branches: Text, shallowest: Int? }
 pub Row is fields.Fields
@@ -42,10 +41,8 @@ pub view Journal(on.close) {
   ]
   live table = data_table.table(@rows, row => row.floor, @columns, is_paged: false)
 
-  // Even the floor that's already shown opens at 1×.
   fn open(plot: Plot) {
-    moves.go_to(plot)
-    zooming.reset()
+    moves.open(plot)
     on.close()
   }
 

@@ -34,12 +34,21 @@ task stand_up_when_lifted {
   zooming.reset()
 }
 
-pub fn go_to(plot: Plot) {
-  if plot == game.yard.plot { return }
-  hand.choose(:lamp)
-  game.start(plot)
-  lamp.reset()
+// A floor always opens at 1×. If it's the one that's shown, it keeps its tool, its lamp and its
+// Undo.
+pub fn open(plot: Plot) {
+  if plot != game.yard.plot {
+    hand.choose(:lamp)
+    game.start(plot)
+    lamp.reset()
+  }
+
   zooming.reset()
+}
+
+// Choosing the tree that's already chosen, or skipping with nowhere to go, changes nothing.
+pub fn go_to(plot: Plot) {
+  if plot != game.yard.plot { open(plot) }
 }
 
 pub fn go_on() { go_to(saving.book.next_after(game.yard.plot)) }

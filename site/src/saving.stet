@@ -1,14 +1,12 @@
-// Keeps the notebook in the browser, and the floor's name in the address.
+// Keeps the notebook in the browser.
 import json
-import router
 import storage
 import widgets/toasts
 import ./chalking { Touches }
-import ./courtyard { Courtyard, FloorNumber, Plot }
+import ./courtyard { Courtyard, Plot }
 import ./merging
 import ./notebook { Notebook }
 import ./revising
-import ./roots { Tree }
 
 const storage_key = "notebook"
 
@@ -81,15 +79,6 @@ task warn_if_unreadable {
     duration: 0s,
   )
 }
-
-pub fn opening_plot() -> Plot { plot_in_address() else @book.latest }
-
-fn plot_in_address() -> Plot? {
-  tree = try Tree.from_name(try router.query("tree"))
-  Plot { tree, number: try FloorNumber.of(try (try router.query("floor")).to_int()) }
-}
-
-pub fn put_in_address(plot: Plot) { router.replace("?tree={plot.tree.name}&floor={plot.number}") }
 
 pub fn note_visit(yard: Courtyard) {
   change(it => {

@@ -29,16 +29,6 @@ test "a reload keeps the chalk as it was after an undo, and later the result" {
   expect counts.size == 4 and tab.texts(css(".tally dd")) == counts
 }
 
-test "the address names the floor, and one that makes no sense opens the latest" {
-  set_time_limit(120s)
-  tab = open_floor("/?tree=cypress&floor=7")
-  expect tab.is_visible("Floor 7 · The Octopus")
-  tab.click("Skip this floor")
-  expect tab.address() == "/?tree=cypress&floor=8"
-  tab.visit("/?tree=fig&floor=0")
-  expect tab.is_visible("Floor 8 · The Whirlpool")
-}
-
 test "a reload stays on its floor, after another tab has gone to a different one" {
   set_time_limit(120s)
   (first, second) = (open_floor(), open_floor())

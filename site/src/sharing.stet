@@ -1,14 +1,13 @@
 // Challenges a friend to the same floor.
-import browser
 import widgets/toasts
+import ./address
 import ./courtyard { Plot }
 import ./report { Report }
 
 pub action copy_challenge(plot: Plot, judged: Report) {
   skip if running
 
-  link =
-    "{window.location.origin}{window.location.pathname}?tree={plot.tree.name}&floor={plot.number}"
+  link = address.link_to(plot)
   boast = "I found {judged.branches_found()} of {judged.branches_showing()} branches beneath "
     + "{plot.scene().title}, and scored {judged.tally.score()}. Can you do better? {link}"
   if await Clipboard.write(boast) {

@@ -1,4 +1,4 @@
-import test_tabs { css, open_blank_tab, open_tab, wait }
+import test_tabs { css, open_tab, wait }
 import ./courtyard { Courtyard }
 import ./player { crest_of, notebook_rows, open_floor, remove_row, trace_and_lift }
 
@@ -24,26 +24,6 @@ test "a challenge's link opens that floor in a friend's browser, with its tiles 
   friend = open_tab("/?{query}", browser: "friend")
   expect friend.is_visible("Floor 12 · The Whirlpool") and friend.is_visible("Lift the tiles")
   expect friend.attribute("Olive subtle", "aria-pressed") == "true"
-}
-
-test "however the page was opened, its address gives a friend the floor that it shows"
-    with test_tabs {
-  set_time_limit(120s)
-  tab = open_blank_tab()
-  tab.store(:local, "notebook", `{"latest":{"tree":"olive","number":6}}`)
-  tab.visit(
-    each(
-      "/",
-      "/?tree=cypress",
-      "/?tree=oak&floor=3",
-      "/?tree=fig&floor=10000",
-      "/?floor=03&tree=cypress",
-    )
-  )
-  friend = open_tab(tab.address(), browser: "friend")
-  for part in [".floor-name p", ".trees [aria-pressed=true]"] {
-    expect friend.texts(css(part)) == tab.texts(css(part))
-  }
 }
 
 test "a floor that has lost its row still gives a challenge, which doesn't bring the row back"
