@@ -22,7 +22,8 @@ pub live book = @draft?.book else @slot.value
 // This saves nothing, since the tab that it hears may be about to save again.
 live other_tabs = storage.watch(storage_key, on.outside_change: catch_up())
 
-// If no notebook can be read, no tab has removed any rows, and all of the draft is unsaved.
+// Merges what other tabs have saved into the draft, if there is one. If no notebook can be read, no
+// tab has removed any rows, and all of the draft is unsaved.
 fn catch_up() {
   edit kept = @draft else return
   text = Storage.get(:local, storage_key)
@@ -35,24 +36,32 @@ fn catch_up() {
 
 fn notebook_in(text: Text?) -> Notebook? { json.try_decode<Notebook>(try text) }
 
-// Saves a change, along with any earlier ones that couldn't be saved.
+// Makes a change to the newest notebook, and tries to save it. The slot can do both by itself, but
+// not after a failed save, when it would save over other tabs' work. So then the draft is changed.
 fn change<R: Owned>(make_change: pure fn(edit Notebook) -> R) -> R {
   catch_up()
-  if @draft.take() is some(kept) {
-    var changed = kept.book
-    answer = make_change(edit changed)
-    @slot.set(changed)
-    if @slot.has_failed { @draft = Draft { ..kept, book: changed } }
+  if edit @draft is some(kept) {
+    answer = make_change(edit kept.book)
+    save_draft()
     return answer
   }
 
   answer = @slot.change(make_change)
-  if @slot.has_failed {
-    text = Storage.get(:local, storage_key)
-    @draft = Draft { book: @slot.value, saved: notebook_in(text) else Notebook(), text }
-  }
-
+  if @slot.has_failed { start_draft() }
   answer
+}
+
+// The slot still has the change that it couldn't save.
+fn start_draft() {
+  text = Storage.get(:local, storage_key)
+  @draft = Draft { book: @slot.value, saved: notebook_in(text) else Notebook(), text }
+}
+
+// This replaces all that's saved, so call `catch_up` first.
+fn save_draft() {
+  kept = @draft else return
+  @slot.set(kept.book)
+  if not @slot.has_failed { @draft = none }
 }
 
 pub fn has_unsaved_result(plot: Plot) -> Bool {
@@ -65,7 +74,8 @@ task save_on_leaving {
 
   loop {
     await Window.wait_for(["pagehide"])
-    change(_ => {})
+    catch_up()
+    save_draft()
   }
 }
 

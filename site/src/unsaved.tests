@@ -134,13 +134,18 @@ test "on one floor, a saved result stands, and otherwise the unsaved work came f
   expect state_of(second) == after_clash(unsaved, saved)
 }
 
+// The saved notebook, after another tab has chalked olive 1.
+fn with_an_olive(tab: BrowserTab) -> Text {
+  saved = tab.stored(:local, "notebook") else panic("nothing was saved")
+  saved.replace(`"entries":[`, `"entries":[{"plot":{"tree":"olive"},"chalked":[7]},`)
+}
+
 test "a tab that slept through another's save keeps that too, and saves nothing on hearing of one" {
   set_time_limit(120s)
   tab = open_floor("/?tree=fig&floor=2")
   fail_to_save(tab)
   tab.set_storage_full(false)
-  saved = tab.stored(:local, "notebook") else panic("nothing was saved")
-  theirs = saved.replace(`"entries":[`, `"entries":[{"plot":{"tree":"olive"},"chalked":[7]},`)
+  theirs = with_an_olive(tab)
   tab.store(:local, "notebook", theirs, is_heard: each(false, true))
   wait(1s)
   expect tab.stored(:local, "notebook") == theirs
@@ -178,4 +183,14 @@ test "strokes that were merged with another tab's can still be undone, one at a 
   first.click("Undo")
   first.reload()
   expect [first, second].map(chalk_count) == [8, 8]
+}
+
+test "the last try, on leaving, keeps a save that the tab slept through" {
+  set_time_limit(120s)
+  tab = open_floor("/?tree=fig&floor=2")
+  fail_to_save(tab)
+  tab.set_storage_full(false)
+  tab.store(:local, "notebook", with_an_olive(tab), is_heard: false)
+  tab.reload()
+  expect chalk_count(tab) == 8 and notebook_rows(tab) == ["Fig 2 Not lifted", "Olive 1 Not lifted"]
 }
