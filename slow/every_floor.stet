@@ -10,6 +10,7 @@ import parallel
 import /site/src/courtyard { Courtyard, FloorNumber, Plot }
 import /site/src/crowd { Crowd }
 import /site/src/roots { Tree }
+import /site/src/strokes
 import /site/src/trench
 import /site/src/viewport { Viewport }
 
@@ -27,7 +28,7 @@ fn check_taps(yard: Courtyard) {
   for index, slab in yard.slabs {
     at = slab.tile.center
     touched = centers.near(at, 2.0)
-      .filter(it => courtyard.touches(yard.slabs[it].tile, at, at, Viewport(4.0, at)))
+      .filter(it => strokes.reaches(yard.slabs[it].tile, at, at, Viewport(4.0, at)))
     if touched != [index] {
       panic("a tap goes wrong on tile {index} of {yard.plot.tree.name} {yard.plot.number}")
     }

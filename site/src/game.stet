@@ -6,6 +6,7 @@ import ./courtyard { Courtyard, Plot }
 import ./plane { Point }
 import ./revising
 import ./saving
+import ./strokes { tiles_along }
 import ./zooming
 
 // The two ways to look at a floor that has been judged.
@@ -53,7 +54,7 @@ task revise_the_notebook {
 
 // Chalks or wipes the tiles along a line. Until `end_stroke`, it's all one step to undo.
 pub fn stroke(from: Point, to: Point, is_wiping: Bool) {
-  for tile in @yard.tiles_along(from, to, seen: zooming.seen) { @under_way[tile] = not is_wiping }
+  for tile in tiles_along(@yard, from, to, seen: zooming.seen) { @under_way[tile] = not is_wiping }
 }
 
 pub fn end_stroke() {

@@ -5,6 +5,7 @@ import ./notebook { Notebook }
 import ./plane { point }
 import ./player { chalk_count, drag_along, open_floor }
 import ./scoring { Chalk }
+import ./strokes { tiles_along }
 
 with test_tabs
 
@@ -41,7 +42,7 @@ test "whatever two tabs do on one floor, a move changes only its own tiles, and 
         to = from + point(8, 0)
         tab.press(if move == :draw { "c" } else { "s" })
         drag_along(tab, [from, to])
-        touched = Set.of(floor.tiles_along(from, to).map(it => Int(it)))
+        touched = Set.of(tiles_along(floor, from, to).map(it => Int(it)))
         model = if move == :draw { model.union(touched) } else { model.difference(touched) }
       }
       :wash => {
@@ -90,7 +91,7 @@ test "a tab that slept through another's chalking keeps that chalk, whatever it 
   tab.press("c")
   drag_along(tab, [point(1, 1)])
   own = stored_chalk(tab, floor).keys()
-  others = floor.tiles_along(point(20, 1), point(30, 1)).map(it => Int(it))
+  others = tiles_along(floor, point(20, 1), point(30, 1)).map(it => Int(it))
   entry = `{"plot":{"tree":"fig","number":1},"chalked":` + json.encode(own + others) + "}"
   tab.store(:local, "notebook", `{"entries":[` + entry + "]}", is_heard: false)
   button = each("Undo", "Wash off", "Lift the tiles")

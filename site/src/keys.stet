@@ -2,7 +2,6 @@
 import browser
 import widgets/dialog
 import widgets/shortcuts { Command }
-import ./courtyard { stroke_radius }
 import ./drags
 import ./game
 import ./hand
@@ -10,6 +9,7 @@ import ./lamp
 import ./pinch
 import ./plane { Point, floor_middle, nearest_on_floor, point }
 import ./roots
+import ./strokes { stroke_radius }
 import ./tools { Tool }
 import ./zooming
 

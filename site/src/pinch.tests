@@ -5,6 +5,7 @@ import ./player {
   chalk_count, chalked_tiles, click_zoom, drag_along, exact_lamp_place, finger_down, finger_move,
   in_pixels, is_viewing, open_floor, view_edges,
 }
+import ./strokes { tiles_along }
 
 with test_tabs
 
@@ -71,7 +72,7 @@ test "a second finger is ignored once the first has drawn a line" {
 
   expect view_edges(tab) == [0.0, 42.0, 0.0, 42.0]
   expect chalked_tiles(tab)
-    == Courtyard(Plot {}).tiles_along(point(10, 6), point(20, 6)).map(it => Int(it))
+    == tiles_along(Courtyard(Plot {}), point(10, 6), point(20, 6)).map(it => Int(it))
 }
 
 test "it's a pinch only if the first finger has never been 10 pixels from where it landed" {

@@ -6,6 +6,7 @@ import ./player {
   chalk_count, color_on, crest_of, drag_along, lamp_place, notebook_rows, open_floor, open_saved,
   point_to, ringed_tiles, shows_mark, tile_middle, tiles_where,
 }
+import ./strokes { tiles_along }
 
 with test_tabs
 
@@ -148,7 +149,7 @@ test "when two tabs lift at once, the marks on the floor are those of the result
   tab = open_floor()
   _ = chalk_to(tab, 10.0)
   tab.click("Lift the tiles")
-  rival = yard.tiles_along(point(20, 1), point(25, 1))
+  rival = tiles_along(yard, point(20, 1), point(25, 1))
   tab.store(:local, "notebook", notebook_with(rival, true))
   expect tab.texts(css(".falsely-marked dd")) == ["{rival.size}"]
   expect shows_mark(tab, yard, point(22, 1)) and not shows_mark(tab, yard, point(5, 1))
@@ -167,7 +168,7 @@ test "however another tab changes the notebook, the page looks as it does after 
   set_time_limit(120s)
   yard = Courtyard(Plot {})
   tracings = [0, 1].map(branch => {
-    yard.branches[branch].nodes.flat_map(node => yard.tiles_along(node.at, node.at))
+    yard.branches[branch].nodes.flat_map(node => tiles_along(yard, node.at, node.at))
   })
 
   tab = open_blank_tab()

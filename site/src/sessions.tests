@@ -6,6 +6,7 @@ import ./courtyard { Courtyard, Plot }
 import ./notebook { Notebook }
 import ./plane { point }
 import ./player { chalk_count, listed_rows, open_floor, remove_row, tap_chalk }
+import ./strokes { tiles_along }
 
 with test_tabs
 
@@ -36,7 +37,7 @@ fn Visitor.play(edit self, step: Step, saved: Floors, busy: Floors, edit rng: ra
       // These are clear of the lamp, and each tap is on fresh tiles.
       at = point(2.0 + F64(floor.chalk.size), 1)
       tap_chalk(@tab, at)
-      tiles = Courtyard(@plot).tiles_along(at, at).map(it => Int(it))
+      tiles = tiles_along(Courtyard(@plot), at, at).map(it => Int(it))
       @unsaved[@plot] = Floor { chalk: Set.of(floor.chalk.keys() + tiles), has_row: true }
     }
     :lift if floor.has_row and not floor.is_lifted => {

@@ -1,6 +1,5 @@
 // The floor and all that stands on it.
 import browser
-import ./courtyard { stroke_radius }
 import ./excavation { Excavation }
 import ./game
 import ./hand
@@ -10,6 +9,7 @@ import ./marks
 import ./picture { Easel }
 import ./plane { Point, floor_middle, nearest_on_floor }
 import ./roots
+import ./strokes { stroke_radius }
 import ./zooming
 
 pub view Stage() {
