@@ -258,6 +258,7 @@ h1 {
 .excavation.put-away { visibility: hidden; }
 .zoomed .excavation { overflow: clip; }
 
+/* trench.stet keeps labels apart by `label_width` and `label_height`, which allow for this size. */
 .excavation li {
   position: absolute;
   translate: -50% -50%;

@@ -67,21 +67,24 @@ pub proof fn chalking_everything_finds_no_branch(yard: Courtyard, chalk: Chalk) 
   prove judged.count_of(:missed) == 0 and judged.count_of(:left_alone) == 0
 }
 
-// Whoever chalks every raised tile and no bare one is told that they found every branch.
+// Whoever chalks every raised tile is told that they found every branch, unless their stray marks
+// outnumber the tiles that they found.
+pub proof fn a_full_tracing_finds_every_branch(yard: Courtyard, chalk: Chalk) {
+  require every tile, bed in yard.ground.beds { chalk.has(tile) or not bed.is_raised() }
+  require Report(yard, chalk).tally.falsely_marked <= Report(yard, chalk).tally.found
+
+  claim Report(yard, chalk).branches_found() == Report(yard, chalk).branches_showing()
+}
+
+// This is just the case of that rule in which there are no stray marks.
 pub proof fn an_accurate_tracing_finds_every_branch(yard: Courtyard, chalk: Chalk) {
   require every tile, bed in yard.ground.beds {
     if chalk.has(tile) { bed.has_root() } else { not bed.is_raised() }
   }
 
   claim Report(yard, chalk).branches_found() == Report(yard, chalk).branches_showing()
-}
 
-// Nor do stray marks cost them a branch, until those outnumber the tiles that they found.
-pub proof fn a_full_tracing_finds_every_branch(yard: Courtyard, chalk: Chalk) {
-  require every tile, bed in yard.ground.beds { chalk.has(tile) or not bed.is_raised() }
-  require Report(yard, chalk).tally.falsely_marked <= Report(yard, chalk).tally.found
-
-  claim Report(yard, chalk).branches_found() == Report(yard, chalk).branches_showing()
+  a_full_tracing_finds_every_branch(yard, chalk)
 }
 
 // Nobody is credited with a bulge that they didn't chalk, or shown a ring on a missed tile.

@@ -4,6 +4,25 @@ import ./findings { Finding }
 import ./plane { Point, distance, floor_width, point }
 import ./roots { Branch }
 
+// The room that each label is given, in tile widths. style.css sets its real size, at
+// `.excavation li`, and the widest, such as "✓ 1.06 mm", is about 6.1 by 1.6 em. That's 4.8 by 1.3
+// tiles on a laptop, and 6.9 by 1.9 on a phone 390 pixels wide, where the font is at its least
+// size. These allow for the phone. On a screen where a label is larger still, labels can overlap.
+const label_width = 7.2
+const label_height = 2.2
+
+// A label's middle is at least this far in from the edges, so that all of it is on the floor.
+// That's half its width at the sides, and a little over half its height at the top and the bottom.
+const side_margin = label_width / 2.0
+const end_margin = 1.2
+
+// A label is put this far ahead of a point on its branch, so that one at the tip leaves that in
+// view. It's a little over half a label's height too.
+const label_lead = 1.4
+
+// A label is within 3 tiles of its branch. This is a little less, for the screen's rounding.
+const label_reach = 2.9
+
 // Every tile over a root is lifted, and a few beside them to leave room to look.
 pub fn lifted_tiles(yard: Courtyard) -> List<Bool> {
   yard.slabs.map(slab => roots.is_near(yard.branches, slab.tile.center, 1.6))
@@ -32,6 +51,8 @@ pub fn label_places(branches: [Branch]) -> List<Point> {
 
   var choices = branches.map(places_for)
   loop {
+    // This ends, since each round takes a choice away and adds none: `best` was refused only
+    // because an earlier label was too close to it, and that label loses the place that it had.
     placed = place_in_turn(branches, choices)
     crowded_out = placed.size
     if crowded_out == branches.size { return placed }
@@ -55,24 +76,29 @@ fn place_in_turn(branches: [Branch], choices: [List<Point>]) -> List<Point> {
   placed
 }
 
-// That's within 3 tiles, less a little for the screen's rounding, with no other branch nearer.
+// Whether a place is within reach of a branch, with no other branch nearer.
 fn is_beside(at: Point, branches: [Branch], index: Size) -> Bool {
   nearest = branches[index].nodes.min_by(node => distance(node.at, at)) else return false
   gap = distance(nearest.at, at)
-  gap <= 2.9 and not roots.is_near(branches, at, gap)
+  gap <= label_reach and not roots.is_near(branches, at, gap)
 }
 
 // The best come first: those along the branch from its tip, and then the rest of the floor. That
 // goes outward from the branch's middle, since a crowded tip is close to another branch.
 fn places_for(branch: Branch) -> List<Point> {
-  along = branch.nodes.reversed().map(node => node.at + plane.heading(node.angle) * 1.4)
+  along = branch.nodes.reversed().map(node => node.at + plane.heading(node.angle) * label_lead)
   across = floor_width.to_int() else panic("the floor is a few dozen tiles wide")
   grid = List.filled_by(across * across, i => point(F64(i % across), F64(i / across)))
   (along + grid.sorted_by(at => distance(at, along[along.size / 2]))).map(clear_of_edges)
 }
 
 fn clear_of_edges(at: Point) -> Point {
-  point(at.x.clamp(3.6, floor_width - 3.6), at.y.clamp(1.2, floor_width - 1.2))
+  point(
+    at.x.clamp(side_margin, floor_width - side_margin),
+    at.y.clamp(end_margin, floor_width - end_margin),
+  )
 }
 
-fn are_apart(a: Point, b: Point) -> Bool { (a.x - b.x).abs() > 7.2 or (a.y - b.y).abs() > 2.2 }
+fn are_apart(a: Point, b: Point) -> Bool {
+  (a.x - b.x).abs() > label_width or (a.y - b.y).abs() > label_height
+}
