@@ -7,6 +7,7 @@ import ./player {
   finger_move, is_viewing, lamp_place, lift_with, open_floor, point_to, ringed_tiles, tiles_where,
   trace_and_lift, view_edges, wheel_in_over,
 }
+import ./stored { chalked_tiles }
 
 with test_tabs
 
@@ -115,7 +116,7 @@ test "tapping each raised tile at 4× scores 100, and the result can be looked a
     left.retain(it => (it - middle).max_abs_component() >= 4.5)
   }
 
-  expect raised.size == 206 and player.chalked_tiles(tab) == raised
+  expect raised.size == 206 and chalked_tiles(tab) == raised
   tab.click("Lift the tiles")
   wait(1s)
   expect view_edges(tab) == [0.0, 42.0, 0.0, 42.0] and credit(tab) == ["100", "5 of 5", "1.06 mm"]

@@ -1,10 +1,9 @@
-import json
 import random
-import test_tabs { BrowserTab, css }
-import ./notebook { Notebook }
+import test_tabs { css }
 import ./plane { point }
 import ./player { chalk_count, drag_along, open_floor }
 import ./scoring { Chalk }
+import ./stored { chalked_tiles, notebook_text, unfinished }
 import ./strokes { tiles_along }
 
 with test_tabs
@@ -17,11 +16,6 @@ data Steps { done: List<(Chalk, Chalk)> = [], undone: List<(Chalk, Chalk)> = [] 
 // Gives each tile that differs between `from` and `to` the state that it has in `to`.
 fn replayed(chalk: Chalk, from: Chalk, to: Chalk) -> Chalk {
   chalk.difference(from.difference(to)).union(to.difference(from))
-}
-
-fn stored_chalk(tab: BrowserTab, floor: Courtyard) -> Chalk {
-  text = tab.stored(:local, "notebook") else return Set()
-  json.decode<Notebook>(text).chalk_on(floor)
 }
 
 test "whatever two tabs do on one floor, a move changes only its own tiles, and both tabs show it" {
@@ -73,12 +67,12 @@ test "whatever two tabs do on one floor, a move changes only its own tiles, and 
       steps = Steps { done: steps.done + [(before, model)] }
     }
 
-    expect stored_chalk(tab, floor) == model
+    expect chalked_tiles(tab) == model.keys().sorted()
     expect tabs.map(chalk_count) == [model.size, model.size]
   }
 
   tabs[rng.below(2)].click("Lift the tiles")
-  expect stored_chalk(tabs[0], floor) == model
+  expect chalked_tiles(tabs[0]) == model.keys().sorted()
   for tab in tabs {
     expect tab.texts(css(".falsely-marked dd")) == ["{model.size}"]
   }
@@ -90,12 +84,11 @@ test "a tab that slept through another's chalking keeps that chalk, whatever it 
   tab = open_floor()
   tab.press("c")
   drag_along(tab, [point(1, 1)])
-  own = stored_chalk(tab, floor).keys()
+  own = chalked_tiles(tab)
   others = tiles_along(floor, point(20, 1), point(30, 1)).map(it => Int(it))
-  entry = `{"plot":{"tree":"fig","number":1},"chalked":` + json.encode(own + others) + "}"
-  tab.store(:local, "notebook", `{"entries":[` + entry + "]}", is_heard: false)
+  tab.store(:local, "notebook", notebook_text([unfinished(1, own + others)]), is_heard: false)
   button = each("Undo", "Wash off", "Lift the tiles")
   tab.click(button)
-  expect stored_chalk(tab, floor)
-    == Set.of(if button == "Lift the tiles" { own + others } else { others })
+  expect chalked_tiles(tab)
+    == (if button == "Lift the tiles" { own + others } else { others }).sorted()
 }

@@ -1,9 +1,10 @@
 import test_tabs { BrowserTab, css, open_blank_tab, wait }
 import ./plane { Point, distance, point }
 import ./player {
-  center_view, chalk_count, chalked_tiles, click_zoom, drag_along, exact_lamp_place, is_viewing,
-  open_floor, point_to, press_plan, view_edges, wheel_in_over,
+  center_view, chalk_count, click_zoom, drag_along, exact_lamp_place, is_viewing, open_floor,
+  point_to, press_plan, view_edges, wheel_in_over,
 }
+import ./stored { chalked_tiles }
 
 with test_tabs
 

@@ -1,6 +1,6 @@
 import json
 import ./revising
-import ./stored { lifted }
+import ./stored { lifted, notebook_text }
 
 test "new chalk replaces old, but nothing replaces a result" {
   var book = Notebook()
@@ -53,11 +53,7 @@ test "a notebook that was saved before rows could be removed has all of them" {
   expect book.rows() == [lifted(1, 40), Entry { plot: Plot { number: 2 }, chalked: [4] }]
 }
 
-fn saved(entries: [Entry]) -> Text {
-  `{"entries":[` + entries.map(it => json.encode(it)).join(",") + "]}"
-}
-
 test "saved text that has two entries for one floor isn't taken for a notebook" {
-  expect json.try_decode<Notebook>(saved([lifted(1, 40), lifted(2, 99)])) is not none
-  expect json.try_decode<Notebook>(saved([lifted(1, 40), lifted(1, 99)])) is none
+  expect json.try_decode<Notebook>(notebook_text([lifted(1, 40), lifted(2, 99)])) is not none
+  expect json.try_decode<Notebook>(notebook_text([lifted(1, 40), lifted(1, 99)])) is none
 }

@@ -2,9 +2,10 @@ import test_tabs { BrowserTab, css }
 import ./courtyard { Courtyard, Plot }
 import ./plane { floor_width }
 import ./player {
-  chalk_count, chalked_tiles, click_zoom, drag_along, exact_lamp_place, finger_down, finger_move,
-  in_pixels, is_viewing, open_floor, view_edges,
+  chalk_count, click_zoom, drag_along, exact_lamp_place, finger_down, finger_move, in_pixels,
+  is_viewing, open_floor, view_edges,
 }
+import ./stored { chalked_tiles }
 import ./strokes { tiles_along }
 
 with test_tabs

@@ -1,10 +1,10 @@
 // Steps that the page tests share. Places are in the floor's own units.
-import json
 import test_tabs { BrowserTab, TestColor, css, open_blank_tab, open_tab, wait }
-import ./courtyard { Courtyard, Plot }
+import ./courtyard { Courtyard }
+import ./entries { Entry }
 import ./ground { Bed }
-import ./notebook { Notebook }
 import ./plane { Point, distance, point }
+import ./stored { notebook_text }
 
 pub fn open_floor(address: Str = "/") -> BrowserTab {
   tab = open_tab(address)
@@ -102,9 +102,7 @@ pub fn open_saved(notebook: Str) -> BrowserTab {
 
 // Lifts a floor that has chalk on just these tiles, which is finer work than a stroke can do.
 pub fn lift_with(yard: Courtyard, chalked: [Int]) -> BrowserTab {
-  plot = json.encode(yard.plot)
-  entry = `{"plot":` + plot + `,"chalked":[` + chalked.map(it => "{it}").join(",") + "]}"
-  tab = open_saved(`{"latest":` + plot + `,"entries":[` + entry + "]}")
+  tab = open_saved(notebook_text([Entry { plot: yard.plot, chalked }], latest: yard.plot))
   tab.click("Lift the tiles")
   wait(1s)
   tab
@@ -165,13 +163,6 @@ pub fn click_zoom(tab: BrowserTab, button: Str, times: Int) {
   for _ in 0..times { tab.click(button) }
 
   wait(200ms)
-}
-
-// The chalk on fig 1, as it's saved.
-pub fn chalked_tiles(tab: BrowserTab) -> List<Int> {
-  text = tab.stored(:local, "notebook") else return []
-  entry = json.decode<Notebook>(text).entry(Plot {}) else return []
-  entry.chalked.sorted()
 }
 
 // Rolls the wheel over the middle of something on the floor, until the zoom is at its limit.

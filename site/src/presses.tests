@@ -3,6 +3,7 @@ import ./plane { Point, point }
 import ./player {
   chalk_count, drag_along, exact_lamp_place, open_floor, open_saved, tap_chalk, view_edges,
 }
+import ./stored { notebook_text, unfinished }
 
 with test_tabs
 
@@ -105,13 +106,10 @@ fn state_of(tab: BrowserTab) -> (List<Text>, List<F64>, Point?, Text?) {
   (tab.texts(css(".chalk-count p")), view_edges(tab), lamp, tab.stored(:local, "notebook"))
 }
 
-const two_figs = `{"entries":[{"plot":{"tree":"fig","number":1},"chalked":[7]},`
-  + `{"plot":{"tree":"fig","number":2},"chalked":[7]}]}`
-
 test "whatever a press uncovers the floor from, its second half does nothing, and a later one works" {
   set_time_limit(120s)
   (closer, is_finger) = (Closer.all[each(0..Closer.all.size)], each(false, true))
-  tab = open_saved(two_figs)
+  tab = open_saved(notebook_text([unfinished(1, [7]), unfinished(2, [7])]))
 
   // In each of these windows, the control is over the floor.
   tab.resize(1280, if closer == :help { 720 } else { 860 })

@@ -1,11 +1,13 @@
 // Removing rows from the notebook.
 import test_tabs { BrowserTab, css, open_blank_tab, role, wait }
 import ./courtyard { Courtyard, Plot }
+import ./entries { Entry, Summary }
 import ./plane { point }
 import ./player {
   chalk_count, click_zoom, credit, drag_along, exact_lamp_place, lift_with, listed_rows,
   notebook_rows, open_floor, open_saved, remove_row, tap_chalk, tiles_where, view_edges,
 }
+import ./stored { notebook_text, unfinished }
 
 with test_tabs
 
@@ -167,14 +169,9 @@ test "the keys alone remove every row, which leaves the focus on Close" {
 
 // Lifted cypress floors, with 9999 at the top of the notebook, and the numbers counting down.
 fn long_notebook(size: Size) -> Text {
-  entries = List.filled_by(size, i => {
-    `{"plot":{"tree":"cypress","number":`
-      + "{10000 - size + i}"
-      + `},"chalked":[1],"summary":`
-      + `{"score":100,"branches_found":9,"branches_showing":9,"shallowest":1060}}`
-  })
-
-  `{"entries":[` + entries.join(",") + "]}"
+  summary = Summary { score: 100, branches_found: 9, branches_showing: 9, shallowest: 1060 }
+  plots = List.filled_by(size, i => Plot { tree: :cypress, number: 10000 - size + i })
+  notebook_text(plots.map(plot => Entry { plot, chalked: [1], summary }))
 }
 
 test "the buttons fit without scrolling sideways, on a phone, a tablet and a laptop" {
@@ -231,18 +228,16 @@ test "the rows and the chalk go at once in another tab, whose new chalk both tab
 }
 
 // Fig 1, 2 and 3 are unfinished, and the page opens on fig 2, which has this chalk.
-fn three_figs(chalked: Str) -> Text {
-  `{"latest":{"tree":"fig","number":2},"entries":[{"plot":{"tree":"fig","number":1},"chalked":[7]},`
-    + `{"plot":{"tree":"fig","number":2},"chalked":`
-    + chalked
-    + `},{"plot":{"tree":"fig","number":3},"chalked":[7]}]}`
+fn three_figs(chalked: [Int]) -> Text {
+  figs = [unfinished(1, [7]), unfinished(2, chalked), unfinished(3, [7])]
+  notebook_text(figs, latest: Plot { number: 2 })
 }
 
 const other_figs: List<Text> = ["Fig 3 Not lifted", "Fig 1 Not lifted"]
 
 test "a floor that another tab lifts while the question is open loses its row, but not its result" {
   set_time_limit(180s)
-  asking = open_saved(three_figs("[7,8]"))
+  asking = open_saved(three_figs([7, 8]))
   lifting = open_floor()
   for button in ["Notebook", "Remove Fig 2"] { asking.click(button) }
 
@@ -258,7 +253,7 @@ test "a floor that another tab lifts while the question is open loses its row, b
 
 test "when two tabs ask about one row, the second's answer takes no other row" {
   set_time_limit(180s)
-  tabs = [open_saved(three_figs("[7,8]")), open_floor()]
+  tabs = [open_saved(three_figs([7, 8])), open_floor()]
   for button in ["Notebook", "Remove Fig 2", "Remove it"] {
     for tab in tabs { tab.click(button) }
   }
@@ -272,8 +267,8 @@ test "when two tabs ask about one row, the second's answer takes no other row" {
 
 test "a row goes even with chalk that this tab hasn't heard of, or on tiles that don't exist" {
   set_time_limit(180s)
-  (chalked, count) = each(("[7,8,9]", 3), ("[99999]", 0))
-  tab = open_saved(three_figs("[7]"))
+  (chalked, count): (List<Int>, Int) = each(([7, 8, 9], 3), ([99999], 0))
+  tab = open_saved(three_figs([7]))
   tab.click("Notebook")
   tab.store(:local, "notebook", three_figs(chalked), is_heard: false)
   remove_row(tab, "Fig 2")

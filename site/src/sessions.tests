@@ -1,11 +1,11 @@
 // Random sessions in two tabs, in which the storage fills and empties, against a plain model.
-import json
 import random
 import test_tabs { BrowserTab, css }
 import ./courtyard { Courtyard, Plot }
 import ./notebook { Notebook }
 import ./plane { point }
 import ./player { chalk_count, listed_rows, open_floor, remove_row, tap_chalk }
+import ./stored { stored_notebook }
 import ./strokes { tiles_along }
 
 with test_tabs
@@ -77,8 +77,8 @@ fn Visitor.expect_to_show(self, floors: Floors) {
   expect floor.is_lifted or chalk_count(@tab) == floor.chalk.size
 }
 
-fn stored_floors(tab: BrowserTab) -> Floors {
-  book = json.decode<Notebook>(tab.stored(:local, "notebook") else return Map())
+// A notebook in the model's terms.
+fn floors_in(book: Notebook) -> Floors {
   Map.of(book.entries, entry => {
     has_row = book.rows().has(entry)
     (entry.plot, Floor { chalk: Set.of(entry.chalked), is_lifted: entry.is_lifted(), has_row })
@@ -115,7 +115,7 @@ test "whatever failed earlier, a change with room saves all its tab's work, and 
     is_warning = visitor.tab.has_text(css("body"), "couldn't be saved")
     expect if is_full { is_warning or step != :lift } else { not is_warning }
     if visitor.tab.is_visible("Dismiss") { visitor.tab.click("Dismiss") }
-    expect stored_floors(visitor.tab) == saved
+    expect floors_in(stored_notebook(visitor.tab)) == saved
     for it in visitors { it.expect_to_show(it.floors(saved)) }
   }
 }

@@ -1,7 +1,10 @@
 // Work that couldn't be saved at first.
 import test_tabs { BrowserTab, css, wait }
+import ./courtyard { Plot }
+import ./entries { Entry }
 import ./plane { point }
 import ./player { chalk_count, drag_along, notebook_rows, open_floor, remove_row, tap_chalk }
+import ./stored { notebook_text, stored_notebook }
 
 with test_tabs
 
@@ -136,8 +139,9 @@ test "on one floor, a saved result stands, and otherwise the unsaved work came f
 
 // The saved notebook, after another tab has chalked olive 1.
 fn with_an_olive(tab: BrowserTab) -> Text {
-  saved = tab.stored(:local, "notebook") else panic("nothing was saved")
-  saved.replace(`"entries":[`, `"entries":[{"plot":{"tree":"olive"},"chalked":[7]},`)
+  saved = stored_notebook(tab)
+  olive = Entry { plot: Plot { tree: :olive }, chalked: [7] }
+  notebook_text([olive] + saved.entries, latest: saved.latest)
 }
 
 test "a tab that slept through another's save keeps that too, and saves nothing on hearing of one" {

@@ -4,9 +4,10 @@ import ./lighting { lamplight, shine_on_part }
 import ./paving { pave }
 import ./plane { point }
 import ./player {
-  chalk_count, chalked_tiles, click_zoom, color_on, drag_along, exact_lamp_place, open_floor,
-  point_to, shows_mark, view_edges,
+  chalk_count, click_zoom, color_on, drag_along, exact_lamp_place, open_floor, point_to, shows_mark,
+  view_edges,
 }
+import ./stored { chalked_tiles }
 
 with test_tabs
 
