@@ -1,11 +1,11 @@
-import test_tabs { BrowserTab, css, open_blank_tab, wait }
+import test_tabs { BrowserTab, css, wait }
 import ./courtyard { Courtyard, Plot }
 import ./ground { Bed }
 import ./plane { Point, distance, point }
 import ./player {
   center_view, click_zoom, color_on, credit, crest_of, drag_along, exact_lamp_place, finger_down,
-  finger_move, is_viewing, lamp_place, lift_with, open_floor, point_to, ringed_tiles, tiles_where,
-  trace_and_lift, view_edges, wheel_in_over,
+  finger_move, is_viewing, lamp_place, lift_unchalked, lift_with, open_floor, open_phone, point_to,
+  ringed_tiles, tiles_where, trace_and_lift, view_edges, wheel_in_over,
 }
 import ./stored { chalked_tiles }
 
@@ -71,8 +71,7 @@ test "no label covers another where the branches are crowded" {
   set_time_limit(120s)
   tab = open_floor("/?tree=olive&floor=7203")
   tab.set_reduced_motion(true)
-  for button in ["Lift the tiles", "Lift them"] { tab.click(button) }
-
+  lift_unchalked(tab)
   wait(1s)
   labels = tab.bounding_boxes(css(".excavation li"))
   expect labels.size == 8
@@ -83,11 +82,11 @@ test "going from one lifted floor to another with fewer branches shows that floo
   set_time_limit(120s)
   tab = open_floor()
   tab.set_reduced_motion(true)
-  for button in ["Lift the tiles", "Lift them", "Cypress faint", "Lift the tiles", "Lift them"] {
-    tab.click(button)
-    wait(1s)
-  }
-
+  lift_unchalked(tab)
+  wait(1s)
+  tab.click("Cypress faint")
+  lift_unchalked(tab)
+  wait(1s)
   expect tab.count(css(".excavation li")) == 10
   tab.click("Fig bold")
   wait(1s)
@@ -192,13 +191,9 @@ test "on the roots, a plain drag and the arrow keys slide the view, and leave th
 
 test "on a phone, the roots can be pinched, and the plan fits beside the figures" {
   set_time_limit(120s)
-  tab = open_blank_tab()
-  tab.add_touch_screen()
+  tab = open_phone()
   tab.set_reduced_motion(true)
-  tab.resize(390, 800)
-  tab.visit("/")
-  for button in ["Lift the tiles", "Lift them"] { tab.click(button) }
-
+  lift_unchalked(tab)
   tab.scroll_by(css(".score"), 0, -1000)
   wait(1s)
   parts = [css(".floor"), css(".zoom-buttons")]
@@ -222,8 +217,7 @@ test "on the most crowded floors, each label is beside its own branch" {
   yard = Courtyard(Plot { tree: :cypress, number: each(4470, 4213, 8168) })
   tab = open_floor("/?tree=cypress&floor={yard.plot.number}")
   tab.set_reduced_motion(true)
-  for button in ["Lift the tiles", "Lift them"] { tab.click(button) }
-
+  lift_unchalked(tab)
   wait(1s)
   if yard.plot.number == 4470 {
     expect credit(tab) == ["0", "0 of 9", "None"] and tab.texts(css(".missed dd")) == ["202"]

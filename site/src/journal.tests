@@ -2,7 +2,8 @@ import test_tabs { css, role }
 import ./courtyard { Courtyard }
 import ./plane { point }
 import ./player {
-  crest_of, drag_along, lift_with, listed_rows, open_floor, tap_chalk, tiles_where, trace_and_lift,
+  crest_of, drag_along, lift_unchalked, lift_with, listed_rows, open_floor, tap_chalk, tiles_where,
+  trace_and_lift,
 }
 
 with test_tabs
@@ -34,8 +35,9 @@ test "sorting by score leaves an unlifted floor last, and lasts until the notebo
   tab = lift_with(yard, tiles_where(yard, bed => bed.is_raised()))
   tab.click("Olive subtle")
   tap_chalk(tab, point(35, 5))
-  for button in ["Cypress faint", "Lift the tiles", "Lift them", "Notebook"] { tab.click(button) }
-
+  tab.click("Cypress faint")
+  lift_unchalked(tab)
+  tab.click("Notebook")
   floors = css("tbody .link")
   expect tab.texts(floors) == ["Cypress 1", "Olive 1", "Fig 1"]
   tab.click(role(:button, "Score"))

@@ -2,7 +2,7 @@ import test_tabs { BrowserTab, css, open_blank_tab, wait }
 import ./plane { Point, distance, point }
 import ./player {
   center_view, chalk_count, click_zoom, drag_along, exact_lamp_place, is_viewing, open_floor,
-  point_to, press_plan, view_edges, wheel_in_over,
+  open_phone, point_to, press_plan, view_edges, wheel_in_over,
 }
 import ./stored { chalked_tiles }
 
@@ -97,10 +97,7 @@ test "a right click uses no tool" {
 
 test "on a phone, the floor, the tools, the zoom buttons and the plan fit, and nothing jumps" {
   set_time_limit(120s)
-  tab = open_blank_tab()
-  tab.add_touch_screen()
-  tab.resize(390, 800, pixel_ratio: 3.0)
-  tab.visit(each("/", "/?tree=cypress&floor=9998"))
+  tab = open_phone(address: each("/", "/?tree=cypress&floor=9998"), pixel_ratio: 3.0)
   parts = [css(".floor"), css(".tools"), css(".zoom-buttons"), css(".chalk-count")]
   before = parts.map(it => tab.bounding_box(it))
   tab.tap("Zoom in")

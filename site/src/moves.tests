@@ -2,8 +2,9 @@ import test_tabs { BrowserTab, css, wait }
 import ./courtyard { Courtyard }
 import ./plane { point }
 import ./player {
-  chalk_count, click_zoom, color_on, drag_along, exact_lamp_place, lamp_place, notebook_rows,
-  open_floor, remove_row, shows_mark, tap_chalk, tile_middle, trace_and_lift, view_edges,
+  chalk_count, click_zoom, color_on, drag_along, exact_lamp_place, lamp_place, lift_unchalked,
+  notebook_rows, open_floor, remove_row, shows_mark, tap_chalk, tile_middle, trace_and_lift,
+  view_edges,
 }
 
 with test_tabs
@@ -25,8 +26,7 @@ test "another tree has other roots, and the first one's chalk waits for the play
   drag_along(tab, [point(5, 5), point(15, 5)])
   chalked = chalk_count(tab)
   tab.click("Olive subtle")
-  tab.click("Lift the tiles")
-  tab.click("Lift them")
+  lift_unchalked(tab)
   expect tab.is_visible("0 of 7")
   tab.click("Fig bold")
   expect chalk_count(tab) == chalked
@@ -45,8 +45,8 @@ test "a double click on Lift doesn't skip past the result" {
 test "skipping the last floor goes round to the first, and passes over one that lost its row" {
   set_time_limit(120s)
   tab = open_floor("/?tree=olive&floor=1")
-  for button in ["Lift the tiles", "Lift them", "Notebook"] { tab.click(button) }
-
+  lift_unchalked(tab)
+  tab.click("Notebook")
   remove_row(tab, "Olive 1")
   tab.visit("/?tree=olive&floor=9999")
   tab.click("Skip this floor")

@@ -3,7 +3,7 @@ import ./courtyard { Courtyard, Plot }
 import ./plane { floor_width }
 import ./player {
   chalk_count, click_zoom, drag_along, exact_lamp_place, finger_down, finger_move, in_pixels,
-  is_viewing, open_floor, view_edges,
+  is_viewing, lift_unchalked, open_floor, view_edges,
 }
 import ./stored { chalked_tiles }
 import ./strokes { tiles_along }
@@ -118,8 +118,7 @@ test "a pinch ends when another tab lifts the tiles" {
   set_time_limit(120s)
   (tab, other) = (open_floor(), open_floor())
   spread(tab)
-  for button in ["Lift the tiles", "Lift them"] { other.click(button) }
-
+  lift_unchalked(other)
   finger_move(tab, 2, at(tab, 30, 8))
   expect tab.is_visible("Next floor") and view_edges(tab) == [0.0, 42.0, 0.0, 42.0]
 }

@@ -12,6 +12,14 @@ pub fn open_floor(address: Str = "/") -> BrowserTab {
   tab
 }
 
+pub fn open_phone(address: Str = "/", pixel_ratio: F64 = 1.0) -> BrowserTab {
+  tab = open_blank_tab()
+  tab.add_touch_screen()
+  tab.resize(390, 800, pixel_ratio: pixel_ratio)
+  tab.visit(address)
+  tab
+}
+
 pub fn in_pixels(tab: BrowserTab, at: Point) -> Point {
   (corner, width) = view_square(tab)
   (at - corner) * (tab.bounding_box(css(".floor")).width / width)
@@ -85,6 +93,12 @@ pub fn trace_and_lift(paths: [List<Point>]) -> BrowserTab {
   tab
 }
 
+// The page asks first if there's no chalk on the floor.
+pub fn lift_unchalked(tab: BrowserTab) {
+  tab.click("Lift the tiles")
+  tab.click("Lift them")
+}
+
 // The tiles that have a certain kind of bed, in the order of laying.
 pub fn tiles_where(yard: Courtyard, is_wanted: fn(Bed) -> Bool) -> List<Int> {
   List.filled_by(yard.slabs.size, tile => tile).filter(tile => is_wanted(yard.ground.beds[tile]))
@@ -112,6 +126,9 @@ pub fn lift_with(yard: Courtyard, chalked: [Int]) -> BrowserTab {
 pub fn credit(tab: BrowserTab) -> List<Text> {
   tab.texts(css(".score strong")) + tab.texts(css(".discoveries dd"))
 }
+
+// Those, and then the four counts of tiles.
+pub fn figures(tab: BrowserTab) -> List<Text> { credit(tab) + tab.texts(css(".tally dd")) }
 
 pub fn notebook_rows(tab: BrowserTab) -> List<Text> {
   tab.click("Notebook")

@@ -1,19 +1,12 @@
-import test_tabs { BrowserTab, css, open_blank_tab, wait }
+import test_tabs { BrowserTab, css, wait }
 import ./plane { Point, point }
 import ./player {
-  chalk_count, drag_along, exact_lamp_place, open_floor, open_saved, tap_chalk, view_edges,
+  chalk_count, drag_along, exact_lamp_place, open_floor, open_phone, open_saved, tap_chalk,
+  view_edges,
 }
 import ./stored { notebook_text, unfinished }
 
 with test_tabs
-
-fn open_phone() -> BrowserTab {
-  tab = open_blank_tab()
-  tab.add_touch_screen()
-  tab.resize(390, 800)
-  tab.visit("/")
-  tab
-}
 
 // Presses a place in the window, and fails unless `selector` is what's there.
 fn press_at(tab: BrowserTab, selector: Str, at: Point, is_finger: Bool) {

@@ -2,7 +2,8 @@ import test_tabs { css }
 import ./courtyard { Courtyard, Plot }
 import ./plane { Point, distance_to_segment, point }
 import ./player {
-  color_on, crest_of, drag_along, lift_with, open_floor, point_to, shows_mark, trace_and_lift,
+  color_on, credit, crest_of, drag_along, lift_unchalked, lift_with, open_floor, point_to,
+  shows_mark, trace_and_lift,
 }
 
 with test_tabs
@@ -84,10 +85,8 @@ test "lifting with no chalk asks first, and then finds nothing" {
   tab = trace_and_lift([])
   tab.click("Keep looking")
   expect tab.is_visible("0 tiles chalked")
-  tab.click("Lift the tiles")
-  tab.click("Lift them")
-  expect tab.texts(css(".score strong")) == ["0"]
-  expect tab.texts(css(".discoveries dd")) == ["0 of 5", "None"]
+  lift_unchalked(tab)
+  expect credit(tab) == ["0", "0 of 5", "None"]
 }
 
 test "once the tiles are up, no stroke changes the result, even one that was under way" {

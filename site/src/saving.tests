@@ -3,8 +3,8 @@ import test_tabs { BrowserTab, TestColor, css, open_blank_tab, wait }
 import ./courtyard { Courtyard }
 import ./plane { point }
 import ./player {
-  chalk_count, color_on, crest_of, drag_along, lamp_place, notebook_rows, open_floor, open_saved,
-  point_to, ringed_tiles, shows_mark, tile_middle, tiles_where,
+  chalk_count, color_on, crest_of, drag_along, figures, lamp_place, notebook_rows, open_floor,
+  open_saved, point_to, ringed_tiles, shows_mark, tile_middle, tiles_where,
 }
 import ./strokes { tiles_along }
 
@@ -76,10 +76,6 @@ test "saved chalk on tiles that don't exist is dropped" {
   tab.store(:local, "notebook", damaged)
   tab.visit("/")
   expect chalk_count(tab) == 1
-}
-
-fn figures(tab: BrowserTab) -> List<Text> {
-  tab.texts(css(".score strong")) + tab.texts(css(".discoveries dd")) + tab.texts(css(".tally dd"))
 }
 
 test "a floor that's lifted in one tab is lifted in the other, with the same result" {

@@ -1,6 +1,6 @@
 import test_tabs { css, open_tab, wait }
 import ./courtyard { Courtyard }
-import ./player { crest_of, notebook_rows, open_floor, remove_row, trace_and_lift }
+import ./player { crest_of, lift_unchalked, notebook_rows, open_floor, remove_row, trace_and_lift }
 
 test "a challenge has the player's figures, and a link to the same floor" with test_tabs {
   tab = trace_and_lift([crest_of(Courtyard(Plot {}), 0)])
@@ -15,11 +15,10 @@ test "a challenge's link opens that floor in a friend's browser, with its tiles 
     with test_tabs {
   set_time_limit(120s)
   tab = open_floor("/?tree=olive&floor=11")
-  for button in ["Skip this floor", "Lift the tiles", "Lift them", "Challenge a friend"] {
-    tab.click(button)
-    wait(1s)
-  }
-
+  tab.click("Skip this floor")
+  lift_unchalked(tab)
+  wait(1s)
+  tab.click("Challenge a friend")
   query = (tab.copied() else "").cut_last('?').1 else panic("no link was copied")
   friend = open_tab("/?{query}", browser: "friend")
   expect friend.is_visible("Floor 12 · The Whirlpool") and friend.is_visible("Lift the tiles")
@@ -30,8 +29,8 @@ test "a floor that has lost its row still gives a challenge, which doesn't bring
     with test_tabs {
   set_time_limit(120s)
   tab = open_floor("/?tree=cypress&floor=1")
-  for button in ["Lift the tiles", "Lift them", "Notebook"] { tab.click(button) }
-
+  lift_unchalked(tab)
+  tab.click("Notebook")
   remove_row(tab, "Cypress 1")
   for button in ["Close", "Challenge a friend"] { tab.click(button) }
 
