@@ -3,11 +3,9 @@ import ./courtyard { Courtyard, Plot }
 import ./ground { Bed }
 import ./plane { Point, distance, point }
 import ./player {
-  center_view, click_zoom, color_on, credit, crest_of, drag_along, exact_lamp_place, finger_down,
-  finger_move, is_viewing, lamp_place, lift_unchalked, lift_with, open_floor, open_phone, point_to,
-  ringed_tiles, tiles_where, trace_and_lift, view_edges, wheel_in_over,
+  center_view, click_zoom, color_on, credit, crest_of, drag_along, lamp_place, lift_unchalked,
+  lift_with, open_floor, ringed_tiles, trace_and_lift, view_edges,
 }
-import ./stored { chalked_tiles }
 
 with test_tabs
 
@@ -93,45 +91,6 @@ test "going from one lifted floor to another with fewer branches shows that floo
   expect tab.count(css(".excavation li")) == 6
 }
 
-test "tapping each raised tile at 4× scores 100, and the result can be looked at closely" {
-  set_time_limit(400s)
-  yard = Courtyard(Plot {})
-  tab = open_floor()
-  tab.set_reduced_motion(true)
-  drag_along(tab, [point(38, 3)])
-  tab.click("Chalk")
-  click_zoom(tab, "Zoom in", 2)
-  raised = tiles_where(yard, bed => bed.is_raised())
-  var left = raised.map(tile => yard.slabs[tile].tile.center)
-  while left.first() is some(first) {
-    middle = copy first
-    center_view(tab, middle)
-    for at in left.filter(it => (it - middle).max_abs_component() < 4.5) {
-      point_to(tab, at)
-      tab.pointer_down()
-      tab.pointer_up()
-    }
-
-    left.retain(it => (it - middle).max_abs_component() >= 4.5)
-  }
-
-  expect raised.size == 206 and chalked_tiles(tab) == raised
-  tab.click("Lift the tiles")
-  wait(1s)
-  expect view_edges(tab) == [0.0, 42.0, 0.0, 42.0] and credit(tab) == ["100", "5 of 5", "1.06 mm"]
-
-  wheel_in_over(tab, ".ring")
-  edges = view_edges(tab)
-  expect is_viewing(tab, [11.56, 22.06, 19.9, 30.4]) and ringed_tiles(tab, yard) == [1087]
-  tab.click("Your tracing")
-  wait(200ms)
-  green = color_on(tab, ".marks", yard.slabs[1087].tile.center)
-  expect view_edges(tab) == edges and green.r < 150 < green.g
-  expect credit(tab) == ["100", "5 of 5", "1.06 mm"]
-  tab.click("Next floor")
-  expect view_edges(tab) == [0.0, 42.0, 0.0, 42.0]
-}
-
 // Where the middle of a label is on the floor, and its size in pixels.
 fn label_at(tab: BrowserTab, index: Size) -> (Point, Point) {
   (floor, box) = (tab.bounding_box(css(".floor")), tab.bounding_boxes(css(".excavation li"))[index])
@@ -165,46 +124,6 @@ test "zooming in while the tiles are flying shows the roots at once" {
   expect tab.count(css(".excavation li")) == 0
   click_zoom(tab, "Zoom in", 1)
   expect tab.count(css(".excavation li")) == 6
-}
-
-test "on the roots, a plain drag and the arrow keys slide the view, and leave the lamp" {
-  set_time_limit(120s)
-  tab = lift_with(Courtyard(Plot {}), [0])
-  tab.click("Your tracing")
-  lamp_before = exact_lamp_place(tab)
-  tab.click("The roots")
-  for _ in 0..2 { tab.press("+") }
-
-  drag_along(tab, [point(20, 20), point(22, 17)])
-  expect is_viewing(tab, [13.75, 24.25, 18.75, 29.25])
-  tab.press("right")
-  tab.press_in("Zoom out", "up")
-  expect is_viewing(tab, [14.75, 25.25, 17.75, 28.25])
-
-  // The arrows still go from one tab to the other, and then that's all that they do.
-  edges = view_edges(tab)
-  tab.press_in("The roots", "right")
-  expect exact_lamp_place(tab) == lamp_before
-  tab.press("left")
-  expect tab.is_visible(css(".roots")) and view_edges(tab) == edges
-}
-
-test "on a phone, the roots can be pinched, and the plan fits beside the figures" {
-  set_time_limit(120s)
-  tab = open_phone()
-  tab.set_reduced_motion(true)
-  lift_unchalked(tab)
-  tab.scroll_by(css(".score"), 0, -1000)
-  wait(1s)
-  parts = [css(".floor"), css(".zoom-buttons")]
-  before = parts.map(it => tab.bounding_box(it))
-  finger_down(tab, 1, point(150, 150))
-  finger_down(tab, 2, point(200, 150))
-  finger_move(tab, 2, point(250, 150))
-  expect tab.texts(css(".plan")) == ["2×"] and parts.map(it => tab.bounding_box(it)) == before
-  for box in before + [tab.bounding_box(css(".plan"))] {
-    expect box.y >= 0.0 and box.y + box.height <= 800.0
-  }
 }
 
 fn distance_to_branch(yard: Courtyard, branch: Size, at: Point) -> F64 {

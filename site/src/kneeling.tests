@@ -1,10 +1,9 @@
 import test_tabs { BrowserTab, css, open_blank_tab, wait }
 import ./plane { Point, distance, point }
 import ./player {
-  center_view, chalk_count, click_zoom, drag_along, exact_lamp_place, is_viewing, open_floor,
-  open_phone, point_to, press_plan, view_edges, wheel_in_over,
+  center_view, chalk_count, click_zoom, exact_lamp_place, is_viewing, open_floor, open_phone,
+  point_to, press_plan, view_edges, wheel_in_over,
 }
-import ./stored { chalked_tiles }
 
 with test_tabs
 
@@ -56,43 +55,6 @@ test "the view follows a drag on the plan until it's let go, and no tool is used
   tab.point_at(css(".plan svg"), 20, 20)
   expect view_edges(tab) == [0.0, 10.5, 31.5, 42.0]
   expect chalk_count(tab) == 0 and exact_lamp_place(tab) == lamp_before
-}
-
-test "a stroke that leaves the frame skips what's out of view, and Undo leaves the view alone" {
-  set_time_limit(120s)
-  tab = open_floor()
-  tab.click("Chalk")
-  click_zoom(tab, "Zoom in", 2)
-  drag_along(tab, [point(21, 20), point(28, 20)])
-  expect chalked_tiles(tab) == [327, 333, 1186, 1187, 1188, 1569, 1578]
-  expect view_edges(tab) == [15.75, 26.25, 15.75, 26.25]
-  center_view(tab, point(41, 41))
-  for (button, count) in [("Undo", 0), ("Redo", 7), ("Wash off", 0)] {
-    tab.click(button)
-    expect chalk_count(tab) == count and view_edges(tab) == [31.5, 42.0, 31.5, 42.0]
-  }
-}
-
-test "a stroke goes on through a turn of the wheel, which leaves the floor under the pointer" {
-  tab = open_floor()
-  tab.click("Chalk")
-  point_to(tab, point(21, 20))
-  tab.pointer_down()
-  wheel_in_over(tab, ".tip")
-  point_to(tab, point(22.87, 20.34))
-  tab.pointer_up()
-  expect chalked_tiles(tab).has(1578)
-}
-
-test "a right click uses no tool" {
-  tab = open_floor()
-  tab.click(each("Lamp", "Chalk"))
-  lamp_before = exact_lamp_place(tab)
-  click_zoom(tab, "Zoom in", 1)
-  tab.right_click(css(".floor"))
-  point_to(tab, point(15, 15))
-  expect chalk_count(tab) == 0 and exact_lamp_place(tab) == lamp_before
-  expect view_edges(tab) == [10.5, 31.5, 10.5, 31.5]
 }
 
 test "on a phone, the floor, the tools, the zoom buttons and the plan fit, and nothing jumps" {

@@ -1,11 +1,11 @@
-import test_tabs { BrowserTab, css }
+import test_tabs { BrowserTab, css, wait }
 import ./courtyard { Courtyard, Plot }
 import ./plane { floor_width }
 import ./player {
   chalk_count, click_zoom, drag_along, exact_lamp_place, finger_down, finger_move, in_pixels,
-  is_viewing, lift_unchalked, open_floor, view_edges,
+  is_viewing, lift_unchalked, open_floor, open_phone, view_edges,
 }
-import ./stored { chalked_tiles }
+import ./stored { chalked_tiles, lifted }
 import ./strokes { tiles_along }
 
 with test_tabs
@@ -132,4 +132,22 @@ test "a finger whose stroke has ended, because the view moved, can't start a pin
   finger_down(tab, 2, point(400, 100))
   finger_move(tab, 2, point(500, 100))
   expect view_edges(tab) == [10.5, 31.5, 10.5, 31.5] and chalk_count(tab) > 0
+}
+
+test "on a phone, the roots can be pinched, and the plan fits beside the figures" {
+  set_time_limit(120s)
+  tab = open_phone()
+  tab.set_reduced_motion(true)
+  lift_unchalked(tab)
+  tab.scroll_by(css(".score"), 0, -1000)
+  wait(1s)
+  parts = [css(".floor"), css(".zoom-buttons")]
+  before = parts.map(it => tab.bounding_box(it))
+  finger_down(tab, 1, point(150, 150))
+  finger_down(tab, 2, point(200, 150))
+  finger_move(tab, 2, point(250, 150))
+  expect tab.texts(css(".plan")) == ["2×"] and parts.map(it => tab.bounding_box(it)) == before
+  for box in before + [tab.bounding_box(css(".plan"))] {
+    expect box.y >= 0.0 and box.y + box.height <= 800.0
+  }
 }

@@ -3,7 +3,7 @@ import ./courtyard { Courtyard, Plot }
 import ./plane { Point, distance_to_segment, point }
 import ./player {
   color_on, credit, crest_of, drag_along, lift_unchalked, lift_with, open_floor, point_to,
-  shows_mark, trace_and_lift,
+  shows_mark, tiles_where, trace_and_lift,
 }
 
 with test_tabs
@@ -116,7 +116,7 @@ test "each look in the legend has a swatch of the color that such a branch is dr
   set_time_limit(120s)
   yard = Courtyard(Plot {})
   (row, branch, is_scribble) = each((1, 0, false), (2, 0, true), (3, 1, false), (4, 5, false))
-  tab = lift_with(yard, player.tiles_where(yard, bed => is_scribble or bed is :root(0, _)))
+  tab = lift_with(yard, tiles_where(yard, bed => is_scribble or bed is :root(0, _)))
   fill = tab.attribute(css(".looks li:nth-child({row}) rect"), "fill") else panic("it has no fill")
   shown = fill.replace("rgb(", "").replace(")", "").split(' ').list().filter_map(it => it.to_int())
   bark = color_on(tab, ".roots", crest_of(yard, branch)[if branch == 0 { 8 } else { 6 }])

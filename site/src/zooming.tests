@@ -4,8 +4,8 @@ import ./lighting { lamplight, shine_on_part }
 import ./paving { pave }
 import ./plane { point }
 import ./player {
-  chalk_count, click_zoom, color_on, drag_along, exact_lamp_place, open_floor, point_to, shows_mark,
-  view_edges,
+  center_view, chalk_count, click_zoom, color_on, credit, drag_along, exact_lamp_place, is_viewing,
+  lift_with, open_floor, point_to, ringed_tiles, shows_mark, tiles_where, view_edges, wheel_in_over,
 }
 import ./stored { chalked_tiles }
 
@@ -201,8 +201,47 @@ test "the floor that's shown opens at 1× from the notebook too" {
 
 test "a lifted floor keeps its view when another tab saves" {
   set_time_limit(120s)
-  tab = player.lift_with(Courtyard(Plot {}), [0])
+  tab = lift_with(Courtyard(Plot {}), [0])
   click_zoom(tab, "Zoom in", 2)
   open_floor().click("Olive subtle")
   expect view_edges(tab) == middle_at_4x
+}
+
+test "tapping each raised tile at 4× scores 100, and the result can be looked at closely" {
+  set_time_limit(400s)
+  yard = Courtyard(Plot {})
+  tab = open_floor()
+  tab.set_reduced_motion(true)
+  drag_along(tab, [point(38, 3)])
+  tab.click("Chalk")
+  click_zoom(tab, "Zoom in", 2)
+  raised = tiles_where(yard, bed => bed.is_raised())
+  var left = raised.map(tile => yard.slabs[tile].tile.center)
+  while left.first() is some(first) {
+    middle = copy first
+    center_view(tab, middle)
+    for at in left.filter(it => (it - middle).max_abs_component() < 4.5) {
+      point_to(tab, at)
+      tab.pointer_down()
+      tab.pointer_up()
+    }
+
+    left.retain(it => (it - middle).max_abs_component() >= 4.5)
+  }
+
+  expect raised.size == 206 and chalked_tiles(tab) == raised
+  tab.click("Lift the tiles")
+  wait(1s)
+  expect view_edges(tab) == [0.0, 42.0, 0.0, 42.0] and credit(tab) == ["100", "5 of 5", "1.06 mm"]
+
+  wheel_in_over(tab, ".ring")
+  edges = view_edges(tab)
+  expect is_viewing(tab, [11.56, 22.06, 19.9, 30.4]) and ringed_tiles(tab, yard) == [1087]
+  tab.click("Your tracing")
+  wait(200ms)
+  green = color_on(tab, ".marks", yard.slabs[1087].tile.center)
+  expect view_edges(tab) == edges and green.r < 150 < green.g
+  expect credit(tab) == ["100", "5 of 5", "1.06 mm"]
+  tab.click("Next floor")
+  expect view_edges(tab) == [0.0, 42.0, 0.0, 42.0]
 }
