@@ -1,8 +1,20 @@
 import test_tabs { css }
 import ./courtyard { Courtyard, Plot }
-import ./player { lift_with, open_floor }
+import ./player { figures, lift_with, open_floor }
 
 with test_tabs
+
+test "the example in README.md goes as it says" {
+  set_time_limit(120s)
+  tab = open_floor("/?tree=fig&floor=1")
+  tab.press("c")
+  for _ in 0..40 { tab.press("shift+right") }
+
+  expect tab.is_visible("43 tiles chalked")
+  tab.click("Lift the tiles")
+  expect figures(tab) == ["16", "0 of 5", "None", "35", "174", "8", "1,617"]
+  expect tab.is_visible("The tree kept some secrets")
+}
 
 test "the floor and the main button fit a phone and a short laptop screen" {
   (width, height) = each((390, 900), (1280, 620))
