@@ -27,7 +27,8 @@ lets you go over what you missed with the lamp. Press `?` for the keys.
 ## The rules that always hold
 
 Here and below, what's marked **(proved)** is proved for every floor and every set of chalked tiles.
-All the rest is only tested. [How it's checked](#how-its-checked) says where the proofs stop.
+The rest is only tested, apart from the few pieces named in [How it's checked](#how-its-checked),
+which also says where the proofs stop.
 
 1. Every tile gets exactly one verdict, and is counted once under it. **(proved)**
 2. A root that raises no tile never lowers the score or costs you a branch. **(proved)**
@@ -198,19 +199,19 @@ you've sorted it since you opened it.
 
 **Parts of some other rules are proved too.**
 
-- Of rules 5 and 8: only a tool that's dragged or worked by its keys makes a stroke. Nothing else
-  moves the lamp, except a new floor or a pinch that puts it back, and changing the view saves
-  nothing. Telling a slide or a pinch from a tool's drag, and what a pinch takes back, are only
-  tested. So is that the zoom's buttons, its keys and the plan do no more than change the view.
+- Only a tool that's dragged or worked by its keys makes a stroke. Nothing else moves the lamp,
+  except a new floor or a pinch that puts it back, and changing the view saves nothing. The rest of
+  rules 5 and 8 is only tested, such as telling a slide or a pinch from a tool's drag, what a pinch
+  takes back, and that the zoom's controls and the plan do no more than change the view.
 - Reversing the tiles that a stroke changed gives the chalk from before it. That Undo and Redo
   remember those tiles, in order, is only tested.
 - The page gets a result only from a notebook. A lifted floor loses its row only through the
   notebook's dialog or a merge of unsaved work, and a removal leaves the other rows in order.
-- Of rule 11: in such a merge, a floor that this tab didn't change is as the others left it, and an
-  unfinished one that they didn't change is as this tab left it. The result that should stand does.
-  If both drew on a floor, each tile that either changed is as that one left it. A row that they
-  removed stays gone, as does a saved result's row that this tab removed. That the page merges the
-  right copies is only tested, as is the order of the rows.
+- After such a merge, a floor that this tab didn't change is as the others left it, and an
+  unfinished one that they didn't change is as this tab left it. A saved result is kept, and an
+  unsaved one gives way only to that. If both drew on a floor, each tile that either changed is as
+  that one left it. A row that they removed stays gone, as does a saved result's row that this tab
+  removed. The rest of rule 11 is only tested, as is the order of the rows.
 
 **Three things are checked as the page runs.** A floor must have a raised tile, and roots under less
 than half of it, or rule 3 wouldn't follow, so its roots are grown again if it fails. Each label's
